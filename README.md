@@ -1,0 +1,3 @@
+# skiplog
+
+An authenticated skip log: an append-only log with short proofs that one entry precedes another.
