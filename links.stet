@@ -1,0 +1,66 @@
+// The arithmetic of back-links: which entries an entry links to, and the way back from one entry
+// to another. Nothing here depends on hashes or storage.
+
+// An entry's place in a log. The first entry is at 0.
+pub type Position = Int where it >= 0
+
+// An entry's link at level k goes back 2^k positions.
+pub type Level = Int where 0 <= it <= 62
+
+// Returns how many links the entry at this position has.
+pub fn count(position: Position) -> Size {
+  claim result <= 63
+
+  // A number has at least k trailing zero bits exactly when 2^k divides it.
+  claim every level in 0..63 {
+    (level < result) == (position > 0 and position % (1 << level) == 0)
+  }
+
+  if position == 0 { 0 } else { position.trailing_zeros() + 1 }
+}
+
+// Returns the position that one of an entry's links goes to.
+pub fn target(position: Position, level: Level) -> Position {
+  proved require level < count(position)
+  claim result < position
+
+  position - (1 << level)
+}
+
+// Returns the level of the longest link of `from` that doesn't go past `goal`.
+pub fn longest_toward(from: Position, goal: Position) -> Level {
+  proved require goal < from
+  claim result < count(from) and target(from, result) >= goal
+  claim hop_budget(target(from, result), goal) < hop_budget(from, goal)
+
+  zeros = from.trailing_zeros()
+  width = (from - goal).bit_width()
+  level = min(zeros, width - 1)
+  spec next = target(from, level)
+  prove (next - goal).bit_width() <= width by bits
+  prove next.trailing_zeros() >= level by { cases level }
+  prove if level == zeros { next.trailing_zeros() > zeros } by bits
+  prove if level == width - 1 { (next - goal).bit_width() < width } by bits
+  level
+}
+
+// At most this many hops lead from `from` back to `goal`. Each hop either gains a trailing zero
+// bit, until the position has as many as the distance has bits, or takes the top bit off the
+// distance.
+pub spec fn hop_budget(from: Position, goal: Position) -> Int {
+  claim result >= 0
+  claim if goal <= from { result <= 2 * ceil_log2(from - goal + 1) }
+
+  if from <= goal { return 0 }
+  width = (from - goal).bit_width()
+  width + max(0, width - from.trailing_zeros())
+}
+
+// ⌈log2(n)⌉, which is the least k for which 2^k is n or more.
+pub spec fn ceil_log2(n: Int) -> Int {
+  require 1 <= n <= 1 << 63
+  claim 0 <= result <= 63 and n <= 1 << result
+  claim result == 0 or n > 1 << (result - 1)
+
+  (n - 1).bit_width()
+}
