@@ -7,6 +7,10 @@ must be proved
 must not panic
 must terminate
 
+import ./header
 import ./links
 
 pub type Position = links.Position
+pub type Hash = header.Hash
+pub type Link = header.Link
+pub type Header = header.Header
