@@ -42,7 +42,7 @@ pub fn hash_payload(payload: [u8]) -> Hash {
 
 // Returns the entry's hash, which covers its payload and, through its links, every earlier entry.
 pub fn Header.hash(self) -> Hash {
-  claim result.bytes[..] == sha256.sha256_of(hashed_bytes(self))
+  claim @has_hash(result)
 
   var bytes: List<u8> = [header_tag]
   bytes.put_be64(u64(@position))
@@ -62,6 +62,11 @@ pub fn Header.hash(self) -> Hash {
 pub fn Header.is_well_formed(self) -> Bool {
   @links.size == links.count(@position)
     and @links.size.all_below(level => @links[level].position == links.target(@position, level))
+}
+
+// Whether this is the header's hash.
+pub spec fn Header.has_hash(self, hash: Hash) -> Bool {
+  hash.bytes[..] == sha256.sha256_of(hashed_bytes(self))
 }
 
 spec fn field_bytes(position: Position, hash: Hash) -> [u8] {

@@ -1,5 +1,5 @@
-// Write the library here. Stet code can use whatever it marks `pub`, and other languages each
-// `export fn`. If only other languages will call it, remove the line `pub module`.
+// An append-only log whose entries link back 1, 2, 4 and more positions by hash. Anyone who trusts
+// one entry's hash can check a short proof that an older entry precedes it.
 
 pub module
 
@@ -9,8 +9,12 @@ must terminate
 
 import ./header
 import ./links
+import ./log
 
 pub type Position = links.Position
 pub type Hash = header.Hash
 pub type Link = header.Link
 pub type Header = header.Header
+
+// For the operator, who keeps the log.
+pub type SkipLog = log.SkipLog

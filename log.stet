@@ -1,0 +1,123 @@
+// The log itself, which its operator keeps in memory.
+
+import idmap { Id, IdMap }
+import ./header { Hash, Header, Link, hash_payload }
+import ./links { Position }
+
+// A link is stored as the id of the entry that it names, so a header always shows that entry's own
+// hash. Nothing is ever removed, so an entry's place in the map is its position.
+type Entry { payload: List<u8>, payload_hash: Hash, hash: Hash, back_links: List<Id<Entry>> }
+
+pub type SkipLog { entries: IdMap<Entry> }
+  claim every position, entry in @entries.values {
+    are_links_of(@entries, position, entry.back_links)
+  }
+  claim every position, entry in @entries.values {
+    header_in(@entries.values, position, entry.payload_hash).has_hash(entry.hash)
+  }
+  claim every entry in @entries.values { entry.payload_hash == hash_payload(entry.payload) }
+
+pub fn SkipLog.new() -> SkipLog {
+  claim result.size() == 0
+
+  SkipLog { entries: IdMap.new() }
+}
+
+pub fn SkipLog.size(self) -> Size { @entries.size() }
+
+// Adds an entry to the end of the log, and returns its position and hash.
+pub fn SkipLog.append(edit self, payload: [u8]) -> Link {
+  claim @size() == (old self).size() + 1 and result.position == (old self).size()
+  claim @payload(result.position) == payload and @hash(result.position) == result.hash
+
+  // No earlier entry changes.
+  claim every position in 0..result.position {
+    @payload(position) == (old self).payload(position)
+      and @hash(position) == (old self).hash(position)
+      and @header(position) == (old self).header(position)
+  }
+
+  position = @size()
+  back_links =
+    List.filled_by(links.count(position), level => @entries.id_at(links.target(position, level)))
+  payload_hash = hash_payload(payload)
+  hash = @make_header(position, payload_hash, back_links).hash()
+  _ = @entries.add(Entry { payload, payload_hash, hash, back_links })
+  Link { position, hash }
+}
+
+// Returns what was appended at this position, or none if the log has no such entry.
+pub fn SkipLog.payload(self, position: Int) -> [u8]? {
+  entry = try @entries.values.get(position)
+  entry.payload[..]
+}
+
+// Returns the hash of the entry at this position, or none if the log has no such entry.
+pub fn SkipLog.hash(self, position: Int) -> Hash? { @entries.values.get(position)?.hash }
+
+// Returns the header of the entry at this position, or none if the log has no such entry.
+pub fn SkipLog.header(self, position: Int) -> Header? {
+  claim (result is not none) == (0 <= position < @size())
+  claim if result is some(found) {
+    found.position == position
+      and found.hash() == @hash(position)
+      and @payload(position) is some(payload)
+      and found.payload_hash == hash_payload(payload)
+  }
+
+  // Entry n has a link for each 2^k that divides n. It goes to n − 2^k, and has that entry's hash.
+  claim if result is some(found) {
+    found.links.size <= 63 and every k in 0..63 {
+      (k < found.links.size) == (position > 0 and position % (1 << k) == 0)
+    }
+  }
+
+  claim if result is some(found) {
+    every k, link in found.links {
+      link.position == position - (1 << k) and link.hash == @hash(link.position)
+    }
+  }
+
+  entry = try @entries.values.get(position)
+  @make_header(position, entry.payload_hash, entry.back_links)
+}
+
+fn SkipLog.make_header(
+  self,
+  position: Position,
+  payload_hash: Hash,
+  back_links: [Id<Entry>],
+) -> Header {
+  proved require position <= @size() and are_links_of(@entries, position, back_links)
+  claim result == header_in(@entries.values, position, payload_hash)
+
+  Header {
+    position,
+    payload_hash,
+    links: back_links.map(id => Link {
+      position: @entries.position_of(id),
+      hash: @entries.at(id).hash,
+    }),
+  }
+}
+
+// Whether these ids find just the entries that the one at this position has to link to.
+spec fn are_links_of(entries: IdMap<Entry>, position: Position, ids: [Id<Entry>]) -> Bool {
+  ids.size == links.count(position) and every level, id in ids {
+    entries.has(id) and entries.position_of(id) == links.target(position, level)
+  }
+}
+
+// The header that an entry at this position has to have, given the entries before it.
+spec fn header_in(entries: [Entry], position: Position, payload_hash: Hash) -> Header {
+  require position <= entries.size
+
+  Header {
+    position,
+    payload_hash,
+    links: range_list(0, links.count(position)).map(level => {
+      target = links.target(position, level)
+      Link { position: target, hash: entries[target].hash }
+    }),
+  }
+}

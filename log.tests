@@ -1,0 +1,47 @@
+import ./helpers { log_of }
+
+test "an empty log has no entries" {
+  log = SkipLog.new()
+  position = each(Int.min_value(), -1, 0, Int.max_value())
+  expect log.size() == 0
+  expect log.payload(position) is none and log.hash(position) is none
+  expect log.header(position) is none
+}
+
+// The expected hash was worked out with Python's hashlib.
+test "the hash of entry 8 covers its four links" {
+  expect log_of(9).hash(8)
+    == Hash.read("55beb6b7664e9a9f22d753d05a924d51f3dff710f3b581872b689b275669fc66")
+}
+
+test "each entry links to the entries that the spec names" {
+  log = log_of(130)
+  for position in 0..130 {
+    var expected = List<Link>(), step = 1
+    while position > 0 and position % step == 0 {
+      hash = log.hash(position - step) else panic("an earlier entry exists")
+      expected.push(Link { position: position - step, hash })
+      step *= 2
+    }
+
+    expect log.header(position)?.links == expected
+  }
+}
+
+test "entries keep their payloads and hashes" (payloads: List<List<u8>>) {
+  var log = SkipLog.new(), receipts = List<Link>()
+  for payload in payloads { receipts.push(log.append(payload)) }
+  for position, payload in payloads {
+    expect receipts[position].position == position
+    expect log.payload(position) == payload and log.hash(position) == receipts[position].hash
+  }
+}
+
+test "changing one payload changes every hash from there on" {
+  changed = each(0..17)
+  honest = log_of(17)
+  forged = log_of(17, changed)
+  for position in 0..17 {
+    expect (forged.hash(position) == honest.hash(position)) == (position < changed)
+  }
+}
