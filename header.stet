@@ -60,6 +60,10 @@ pub fn Header.hash(self) -> Hash {
 
 // Returns true if the header links to just the positions that an entry in its place has to.
 pub fn Header.is_well_formed(self) -> Bool {
+  claim result
+    == (@links.size == links.count(@position)
+      and every level, link in @links { link.position == @position - (1 << level) })
+
   @links.size == links.count(@position)
     and @links.size.all_below(level => @links[level].position == links.target(@position, level))
 }

@@ -1,4 +1,6 @@
+import ./header { Hash, Header }
 import ./log { SkipLog }
+import ./verifier { Proof }
 
 // Returns a log of "entry 0", "entry 1" and so on, with "forged" in place of one of them if asked.
 pub fn log_of(size: Size, forged_at: Int? = none) -> SkipLog {
@@ -8,4 +10,15 @@ pub fn log_of(size: Size, forged_at: Int? = none) -> SkipLog {
   }
 
   log
+}
+
+pub fn header_at(log: SkipLog, position: Int) -> Header {
+  log.header(position) else panic("the test asked for an entry that isn't there")
+}
+
+pub fn hash_at(log: SkipLog, position: Int) -> Hash { header_at(log, position).hash() }
+
+// Returns the headers at these positions as a proof, whether or not they make a chain.
+pub fn chain_of(log: SkipLog, positions: [Int]) -> Proof {
+  Proof { headers: positions.map(position => header_at(log, position)) }
 }

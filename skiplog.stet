@@ -10,6 +10,7 @@ must terminate
 import ./header
 import ./links
 import ./log
+import ./verifier
 
 pub type Position = links.Position
 pub type Hash = header.Hash
@@ -18,3 +19,8 @@ pub type Header = header.Header
 
 // For the operator, who keeps the log.
 pub type SkipLog = log.SkipLog
+
+// For auditors, who have only a trusted hash.
+pub type Proof = verifier.Proof
+pub type Checked = verifier.Checked
+pub type Rejection = verifier.Rejection

@@ -1,0 +1,157 @@
+// Checks a proof against a trusted hash. It needs no log, and trusts nothing in the proof.
+
+import ./header { Hash, Header, Link, hash_payload }
+import ./links { Position }
+
+// A chain of headers that leads from a later entry, which comes first, back to an earlier one.
+pub data Proof { headers: List<Header> }
+
+// Why a proof was rejected. Positions are the ones that the proof's headers give.
+pub type Rejection =
+  | empty
+  // The chain ends at some other entry than the one that was asked about.
+  | wrong_end(position: Position)
+  // The first header doesn't have the trusted hash.
+  | untrusted_start
+  // A header doesn't list just the links that its position calls for.
+  | malformed_header(position: Position)
+  // A hop uses a link that its header doesn't list.
+  | unlisted_hop(from: Position, to: Position)
+  // A header doesn't have the hash that the link to it carries.
+  | hash_mismatch(position: Position)
+  // Two links name the same entry by different hashes, so one of them was tampered with.
+  | conflicting_links(position: Position)
+
+pub Rejection is Shown {
+  fn text(self) -> Text {
+    match self {
+      :empty => "the proof has no headers"
+      :wrong_end(position) => "the proof ends at entry {position}, and not at the one asked about"
+      :untrusted_start => "the proof's first header doesn't have the trusted hash"
+      :malformed_header(position) => "the header of entry {position} lists the wrong links"
+      :unlisted_hop(from, to) => "entry {from} doesn't link to entry {to}"
+      :hash_mismatch(position) => "the header of entry {position} doesn't match the link to it"
+      :conflicting_links(position) => "links to entry {position} carry different hashes"
+    }
+  }
+}
+
+sealed Sealed
+
+type Findings { earlier: Link, later: Link, payload_hash: Hash }
+
+// What a proof showed. It's sealed, and `Proof.verify` is the only function that makes one.
+pub type Checked { findings: Sealed<Findings> }
+
+// Returns the entry that was asked about. Its hash can now be trusted too.
+pub fn Checked.earlier(self) -> Link { reveal @findings.earlier }
+
+// Returns the entry whose hash was trusted.
+pub fn Checked.later(self) -> Link { reveal @findings.later }
+
+// Returns the hash of the earlier entry's payload.
+pub fn Checked.payload_hash(self) -> Hash { reveal @findings.payload_hash }
+
+// Returns true if this is what the earlier entry holds.
+pub fn Checked.has_payload(self, payload: [u8]) -> Bool { @payload_hash() == hash_payload(payload) }
+
+// Checks that the entry at position `earlier` is, or precedes, the one whose hash is `trusted`.
+pub fn Proof.verify(self, earlier: Int, trusted: Hash) -> Checked fails Rejection {
+  claim succeeds == is_valid(@headers, earlier, trusted)
+
+  // The result is about the two ends of this chain.
+  claim if succeeds {
+    result.later() == Link { position: @headers[0].position, hash: trusted }
+      and result.earlier().position == earlier
+      and @headers[@headers.size - 1].has_hash(result.earlier().hash)
+      and result.payload_hash() == @headers[@headers.size - 1].payload_hash
+      and earlier <= result.later().position
+  }
+
+  first = @headers.first() else fail :empty
+  last = @headers[@headers.size - 1]
+  if first.hash() != trusted { fail :untrusted_start }
+  if last.position != earlier { fail :wrong_end(last.position) }
+  for header in @headers {
+    if not header.is_well_formed() { fail :malformed_header(header.position) }
+  }
+
+  for at in 1..@headers.size {
+    invariant @headers[at - 1].position <= first.position
+
+    check_hop(@headers[at - 1], @headers[at])
+  }
+
+  listed = @headers.flat_map(header => header.links)
+  prove every header in @headers {
+    every link in header.links { listed.has(link) }
+  }
+
+  check_links_agree(listed)
+
+  findings = Findings {
+    earlier: Link { position: last.position, hash: last.hash() },
+    later: Link { position: first.position, hash: trusted },
+    payload_hash: last.payload_hash,
+  }
+
+  Checked { findings: Sealed(findings) }
+}
+
+fn check_hop(from: Header, to: Header) fails Rejection {
+  proved require from.is_well_formed()
+  claim succeeds == is_hop(from, to)
+  claim if succeeds { to.position < from.position }
+
+  hash = to.hash()
+  if from.links.has(Link { position: to.position, hash }) { return }
+  if from.links.any(link => link.position == to.position) { fail :hash_mismatch(to.position) }
+  fail :unlisted_hop(from.position, to.position)
+}
+
+// Links that the chain doesn't follow are compared too. Otherwise an operator could point a long
+// link at one version of an entry and the short links at another, and prove both from one hash.
+fn check_links_agree(listed: [Link]) fails Rejection {
+  claim succeeds == every a in listed {
+    every b in listed {
+      if a.position == b.position { a.hash == b.hash }
+    }
+  }
+
+  var hashes = Map<Position, Hash>()
+  for done, link in listed {
+    invariant every seen in listed[..done] { hashes.get(seen.position) == seen.hash }
+    invariant every position, hash in hashes { listed.has(Link { position, hash }) }
+
+    if hashes.get_or_insert(link.position, link.hash) != link.hash {
+      fail :conflicting_links(link.position)
+    }
+  }
+}
+
+// The proofs that pass the check.
+pub spec fn is_valid(headers: [Header], earlier: Int, trusted: Hash) -> Bool {
+  headers.size > 0
+    and headers[0].has_hash(trusted)
+    and headers[headers.size - 1].position == earlier
+    and (every header in headers { header.is_well_formed() })
+    and (every at in 1..headers.size { is_hop(headers[at - 1], headers[at]) })
+    and links_agree(headers)
+}
+
+// Whether `from` lists a link that has the position and the hash of `to`.
+pub spec fn is_hop(from: Header, to: Header) -> Bool {
+  any link in from.links { link.position == to.position and to.has_hash(link.hash) }
+}
+
+pub spec fn links_agree(headers: [Header]) -> Bool {
+  every a in headers {
+    every b in headers {
+      every x in a.links {
+        every y in b.links {
+          if x.position == y.position { x.hash == y.hash }
+        }
+      }
+    }
+  }
+}
