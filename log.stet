@@ -3,6 +3,7 @@
 import idmap { Id, IdMap }
 import ./header { Hash, Header, Link, hash_payload }
 import ./links { Position }
+import ./verifier { Proof }
 
 // A link is stored as the id of the entry that it names, so a header always shows that entry's own
 // hash. Nothing is ever removed, so an entry's place in the map is its position.
@@ -16,6 +17,18 @@ pub type SkipLog { entries: IdMap<Entry> }
     header_in(@entries.values, position, entry.payload_hash).has_hash(entry.hash)
   }
   claim every entry in @entries.values { entry.payload_hash == hash_payload(entry.payload) }
+
+// Why no proof was built.
+pub type NoProof = no_such_entry(position: Int) | out_of_order(earlier: Int, later: Int)
+
+pub NoProof is Shown {
+  fn text(self) -> Text {
+    match self {
+      :no_such_entry(position) => "the log has no entry {position}"
+      :out_of_order(earlier, later) => "entry {earlier} comes after entry {later}"
+    }
+  }
+}
 
 pub fn SkipLog.new() -> SkipLog {
   claim result.size() == 0
@@ -78,7 +91,57 @@ pub fn SkipLog.header(self, position: Int) -> Header? {
     }
   }
 
-  entry = try @entries.values.get(position)
+  if 0 <= position < @size() { @header_at(position) } else { none }
+}
+
+// Returns a proof that one entry precedes another, or is the same one.
+pub fn SkipLog.build_proof(self, earlier: Int, later: Int) -> Proof fails NoProof {
+  claim succeeds == (0 <= earlier <= later < @size())
+  claim if succeeds {
+    result.headers.size <= 2 * links.ceil_log2(later - earlier + 1) + 1
+  }
+
+  // The check against the later entry's hash will pass.
+  claim if succeeds {
+    @hash(later) is some(trusted) and verifier.is_valid(result.headers, earlier, trusted)
+  }
+
+  if not 0 <= earlier < @size() { fail :no_such_entry(earlier) }
+  if not 0 <= later < @size() { fail :no_such_entry(later) }
+  if earlier > later { fail :out_of_order(earlier, later) }
+
+  var headers: List<Header> = [@header_at(later)], position = later
+  while position > earlier {
+    decreases position
+    invariant earlier <= position <= later
+    invariant headers.size >= 1
+      and headers[0].position == later
+      and headers[headers.size - 1].position == position
+    invariant headers.size + links.hop_budget(position, earlier)
+      <= links.hop_budget(later, earlier) + 1
+    invariant every found in headers {
+      @holds(found) and found.is_well_formed() and @knows(found.links)
+    }
+
+    invariant every at in 1..headers.size { verifier.is_hop(headers[at - 1], headers[at]) }
+
+    level = links.longest_toward(position, earlier)
+    position = @entries.position_of(@entries.values[position].back_links[level])
+    next = @header_at(position)
+    prove headers[headers.size - 1].links[level]
+      == Link { position, hash: @entries.values[position].hash }
+    headers.push(next)
+  }
+
+  Proof { headers }
+}
+
+fn SkipLog.header_at(self, position: Position) -> Header {
+  proved require position < @size()
+  claim result.position == position and @holds(result) and result.is_well_formed()
+  claim @knows(result.links)
+
+  entry = @entries.values[position]
   @make_header(position, entry.payload_hash, entry.back_links)
 }
 
@@ -98,6 +161,20 @@ fn SkipLog.make_header(
       position: @entries.position_of(id),
       hash: @entries.at(id).hash,
     }),
+  }
+}
+
+// Whether this is the header of one of the log's entries.
+pub spec fn SkipLog.holds(self, found: Header) -> Bool {
+  found.position < @size()
+    and found
+      == header_in(@entries.values, found.position, @entries.values[found.position].payload_hash)
+}
+
+// Whether each link has the hash of the log's entry at its position.
+spec fn SkipLog.knows(self, listed: [Link]) -> Bool {
+  every link in listed {
+    link.position < @size() and link.hash == @entries.values[link.position].hash
   }
 }
 

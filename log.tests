@@ -1,4 +1,4 @@
-import ./helpers { log_of }
+import ./helpers { hash_at, log_of }
 
 test "an empty log has no entries" {
   log = SkipLog.new()
@@ -44,4 +44,36 @@ test "changing one payload changes every hash from there on" {
   for position in 0..17 {
     expect (forged.hash(position) == honest.hash(position)) == (position < changed)
   }
+}
+
+test "a proof takes the longest link that doesn't go too far" {
+  expect log_of(14).build_proof(3, 13).headers.map(found => found.position) == [13, 12, 8, 4, 3]
+}
+
+test "every pair of entries has a short proof that passes the check" {
+  log = log_of(70)
+  for later in 0..70 {
+    for earlier in 0..=later {
+      var log2 = 0
+      while 1 << log2 < later - earlier + 1 { log2 += 1 }
+      chain = log.build_proof(earlier, later)
+      expect chain.headers.size <= 2 * log2 + 1
+
+      checked = chain.verify(earlier, hash_at(log, later))
+      expect checked.later().position == later and checked.has_payload("entry {earlier}")
+    }
+  }
+}
+
+test "a proof stays the same as the log grows" {
+  expect log_of(14).build_proof(3, 13) == log_of(40).build_proof(3, 13)
+}
+
+test "no proof is built backward, or for an entry that isn't there" {
+  log = log_of(5)
+  expect log.build_proof(3, 2) fails :out_of_order(3, 2)
+  expect log.build_proof(-1, 2) fails :no_such_entry(-1)
+  expect log.build_proof(2, 5) fails :no_such_entry(5)
+  expect log.build_proof(0, Int.min_value()) fails :no_such_entry(_)
+  expect SkipLog.new().build_proof(0, 0) fails :no_such_entry(0)
 }

@@ -19,6 +19,7 @@ pub type Header = header.Header
 
 // For the operator, who keeps the log.
 pub type SkipLog = log.SkipLog
+pub type NoProof = log.NoProof
 
 // For auditors, who have only a trusted hash.
 pub type Proof = verifier.Proof
