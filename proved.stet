@@ -3,7 +3,8 @@
 
 import sha256
 import ./header { Hash, Header, hashed_bytes }
-import ./links
+
+import ./links { Level, Position }
 import ./log { SkipLog }
 import ./verifier { is_valid }
 
@@ -60,4 +61,160 @@ proof fn is_genuine(log: SkipLog, chain: [Header], earlier: Int, later: Int, at:
   if log.header(position) is some(real) and log.hash(position) is some(hash) {
     hash_fixes_header(chain[at], real, hash)
   }
+}
+
+// Even an operator who made up every header can't show two versions of an entry under one hash.
+pub proof fn one_hash_fixes_each_entry(a: [Header], b: [Header], earlier: Int, trusted: Hash) {
+  require is_valid(a, earlier, trusted), is_valid(b, earlier, trusted)
+  require every x in a {
+    every y in b { not collide(x, y) }
+  }
+
+  claim a[a.size - 1] == b[b.size - 1]
+
+  hash_fixes_header(a[0], b[0], trusted)
+  end_alike(a, b, earlier, trusted, 0, 0)
+}
+
+// Two chains that share a header go on to share their last one. The one that takes the longer hop
+// lands on an entry that the other can't jump over, and there their links have to agree.
+proof fn end_alike(a: [Header], b: [Header], earlier: Int, trusted: Hash, i: Int, j: Int) {
+  require is_valid(a, earlier, trusted), is_valid(b, earlier, trusted)
+  require every x in a {
+    every y in b { not collide(x, y) }
+  }
+
+  require 0 <= i < a.size, 0 <= j < b.size, a[i] == b[j]
+  decreases a.size - i + b.size - j
+  claim a[a.size - 1] == b[b.size - 1]
+
+  stays_above_end(a, earlier, trusted, i)
+  stays_above_end(b, earlier, trusted, j)
+  if i + 1 < a.size and j + 1 < b.size {
+    stays_above_end(a, earlier, trusted, i + 1)
+    stays_above_end(b, earlier, trusted, j + 1)
+    if a[i + 1].position <= b[j + 1].position {
+      meets(a, b, earlier, trusted, i, j)
+      end_alike(a, b, earlier, trusted, i + 1, arrival(b, j + 1, a[i + 1].position))
+    } else {
+      meets(b, a, earlier, trusted, j, i)
+      end_alike(a, b, earlier, trusted, arrival(a, i + 1, b[j + 1].position), j + 1)
+    }
+  }
+}
+
+proof fn meets(a: [Header], b: [Header], earlier: Int, trusted: Hash, i: Int, j: Int) {
+  require is_valid(a, earlier, trusted), is_valid(b, earlier, trusted)
+  require every x in a {
+    every y in b { not collide(x, y) }
+  }
+
+  require 0 <= i < a.size - 1, 0 <= j < b.size - 1, a[i] == b[j]
+  require earlier <= a[i + 1].position <= b[j + 1].position
+  claim b[arrival(b, j + 1, a[i + 1].position)] == a[i + 1]
+
+  goal = a[i + 1].position
+  hop_is_a_link(a[i], a[i + 1])
+  hop_is_a_link(b[j], b[j + 1])
+  arrives(b, earlier, trusted, j + 1, a[i].position, goal)
+  at = arrival(b, j + 1, goal)
+  prove verifier.is_hop(b[j], a[i + 1]) and verifier.is_hop(b[at - 1], b[at])
+  prove every link in b[j].links {
+    if link.position == goal and a[i + 1].has_hash(link.hash) { b[at] == a[i + 1] }
+  } by {
+    if link.position == goal and a[i + 1].has_hash(link.hash) {
+      prove b[at].has_hash(link.hash)
+      hash_fixes_header(a[i + 1], b[at], link.hash)
+    }
+  }
+}
+
+// The index of the first header, from `at` on, that's at or before this position.
+spec fn arrival(chain: [Header], at: Int, position: Int) -> Int {
+  require 0 <= at < chain.size
+  decreases chain.size - at
+  claim at <= result < chain.size
+
+  if at == chain.size - 1 or chain[at].position <= position {
+    at
+  } else {
+    arrival(chain, at + 1, position)
+  }
+}
+
+// A chain that's between the two ends of a link can't get past the lower end without visiting it.
+proof fn arrives(
+  chain: [Header],
+  earlier: Int,
+  trusted: Hash,
+  at: Int,
+  top: Position,
+  goal: Position,
+) {
+  require is_valid(chain, earlier, trusted), 0 <= at < chain.size
+  require is_link(top, goal), earlier <= goal <= chain[at].position < top
+  decreases chain.size - at
+  claim chain[arrival(chain, at, goal)].position == goal
+
+  if chain[at].position > goal {
+    hop_is_a_link(chain[at], chain[at + 1])
+    links_never_cross(top, goal, chain[at].position, chain[at + 1].position)
+    arrives(chain, earlier, trusted, at + 1, top, goal)
+  }
+}
+
+proof fn stays_above_end(chain: [Header], earlier: Int, trusted: Hash, at: Int) {
+  require is_valid(chain, earlier, trusted), 0 <= at < chain.size
+  decreases chain.size - at
+  claim chain[at].position >= earlier + (chain.size - 1 - at)
+
+  if at + 1 < chain.size {
+    hop_is_a_link(chain[at], chain[at + 1])
+    stays_above_end(chain, earlier, trusted, at + 1)
+  }
+}
+
+proof fn hop_is_a_link(from: Header, to: Header) {
+  require from.is_well_formed(), verifier.is_hop(from, to)
+  claim is_link(from.position, to.position) and to.position < from.position
+}
+
+spec fn is_link(from: Position, to: Position) -> Bool {
+  any level in 0..links.count(from) { to == from - (1 << level) }
+}
+
+proof fn links_never_cross(top: Position, bottom: Position, from: Position, to: Position) {
+  require is_link(top, bottom), is_link(from, to), bottom < from < top
+  claim to >= bottom
+
+  prove every long in 0..links.count(top) {
+    every short in 0..links.count(from) {
+      if bottom == top - (1 << long) { from - (1 << short) >= bottom }
+    }
+  } by {
+    if bottom == top - (1 << long) { levels_nest(top, long, from, short) }
+  }
+}
+
+proof fn levels_nest(top: Position, long: Level, from: Position, short: Level) {
+  require long < links.count(top), short < links.count(from)
+  require top - (1 << long) < from < top
+  claim from - (1 << short) >= top - (1 << long)
+
+  prove top % (1 << long) == 0 and from % (1 << short) == 0
+
+  if short >= long {
+    prove from % (1 << long) == 0 by bits
+    prove from % (1 << long) != 0 by { cases long }
+  } else {
+    prove top % (1 << short) == 0 by bits
+    prove (1 << long) % (1 << short) == 0 by bits
+    multiples_are_apart(from, top, 1 << long, short)
+  }
+}
+
+proof fn multiples_are_apart(from: Position, top: Position, step: Position, level: Level) {
+  require from % (1 << level) == 0, top % (1 << level) == 0, step % (1 << level) == 0
+  require top - step < from
+  claim from - (1 << level) >= top - step by { cases level }
 }
