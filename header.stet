@@ -2,6 +2,7 @@
 // on, so a change to them invalidates every hash that anyone has kept.
 
 import codec
+import json { Json }
 import sha256
 import ./links { Position }
 
@@ -27,8 +28,12 @@ pub Hash is FromText {
 // Names an entry, by its position and the hash of its header.
 pub data Link { position: Position, hash: Hash }
 
+pub Link is Json
+
 // All that a proof shows of an entry. The links go back 1, 2, 4 and more positions, in that order.
 pub data Header { position: Position, payload_hash: Hash, links: List<Link> }
+
+pub Header is Json
 
 // What's hashed starts with one of these, so that a payload can't pass for a header.
 const payload_tag: u8 = 0

@@ -1,10 +1,13 @@
 // Checks a proof against a trusted hash. It needs no log, and trusts nothing in the proof.
 
+import json { Json }
 import ./header { Hash, Header, Link, hash_payload }
 import ./links { Position }
 
 // A chain of headers that leads from a later entry, which comes first, back to an earlier one.
 pub data Proof { headers: List<Header> }
+
+pub Proof is Json
 
 // Why a proof was rejected. Positions are the ones that the proof's headers give.
 pub type Rejection =
