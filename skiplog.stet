@@ -7,6 +7,7 @@ must be proved
 must not panic
 must terminate
 
+import ./auditor
 import ./header
 import ./links
 import ./log
@@ -25,3 +26,4 @@ pub type NoProof = log.NoProof
 pub type Proof = verifier.Proof
 pub type Checked = verifier.Checked
 pub type Rejection = verifier.Rejection
+pub type Auditor = auditor.Auditor

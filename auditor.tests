@@ -1,0 +1,89 @@
+import ./header { hash_payload }
+import ./helpers { chain_of, hash_at, header_at, log_of }
+import ./links
+import ./log { SkipLog }
+
+fn auditor_at(log: SkipLog, position: Int) -> Auditor {
+  Auditor.new(log.build_proof(0, position), hash_at(log, position))
+}
+
+test "an auditor follows an honest log, and keeps only the shortest history" (spurts: List<u8>) {
+  var log = log_of(1), auditor = auditor_at(log, 0)
+  for spurt in spurts {
+    for _ in 0..spurt % 8 { _ = log.append("entry {log.size()}") }
+    newest = log.size() - 1
+    auditor.advance(log.build_proof(auditor.latest.position, newest), hash_at(log, newest))
+    expect auditor.latest == Link { position: newest, hash: hash_at(log, newest) }
+    expect auditor.history == log.build_proof(0, newest)
+
+    earlier = spurt % log.size()
+    expect auditor.verify(log.build_proof(earlier, newest), earlier).has_payload("entry {earlier}")
+  }
+}
+
+test "an auditor resumes from what it saved, even if it was given a long chain" {
+  log = log_of(8)
+  auditor = Auditor.new(chain_of(log, [7, 6, 5, 4, 3, 2, 1, 0]), hash_at(log, 7))
+  expect auditor.history == chain_of(log, [7, 6, 4, 0])
+  expect Auditor.new(auditor.history, auditor.latest.hash) == auditor
+}
+
+test "an auditor needs a history that goes back to entry 0" {
+  log = log_of(8)
+  expect Auditor.new(log.build_proof(4, 7), hash_at(log, 7)) fails :wrong_end(4)
+}
+
+test "a rewritten, shortened or skipped history is refused, and changes nothing" {
+  honest = log_of(14)
+  forged = log_of(14, forged_at: each(0..=7))
+  var auditor = auditor_at(honest, 7)
+  expect auditor.advance(forged.build_proof(7, 13), hash_at(forged, 13)) fails :hash_mismatch(7)
+  expect auditor.advance(honest.build_proof(6, 6), hash_at(honest, 6)) fails :wrong_end(6)
+  expect auditor.advance(honest.build_proof(0, 13), hash_at(honest, 13)) fails :wrong_end(0)
+  expect auditor.verify(forged.build_proof(0, 7), 0) fails :untrusted_start
+  expect auditor == auditor_at(honest, 7)
+}
+
+test "a new link can't jump over the latest entry to a forged one" {
+  honest = log_of(9)
+  var two_faced = header_at(honest, 8), auditor = auditor_at(honest, 7)
+  two_faced.links[2].hash = hash_at(log_of(9, forged_at: 4), 4)
+  growth = Proof { headers: [two_faced, header_at(honest, 7)] }
+
+  // Nothing in the proof itself gives it away.
+  expect growth.verify(7, two_faced.hash()).earlier() == auditor.latest
+  expect auditor.advance(growth, two_faced.hash()) fails :conflicting_links(4)
+}
+
+// Returns a log's headers, with one link's hash replaced and all the later hashes made to fit.
+fn headers_with_bad_link(size: Size, bad_position: Int, bad_level: Int) -> List<Header> {
+  var headers = List<Header>()
+  for position in 0..size {
+    var listed = List.filled_by(links.count(position), level => {
+      target = position - (1 << level)
+      Link { position: target, hash: headers[target].hash() }
+    })
+
+    if position == bad_position { listed[bad_level].hash = hash_payload("forged") }
+    headers.push(Header { position, payload_hash: hash_payload("entry {position}"), links: listed })
+  }
+
+  headers
+}
+
+test "a tampered link that jumps over the latest entry is always caught" {
+  size = 25
+  honest = log_of(size)
+  bad_position = each(1..size)
+  for bad_level in 0..links.count(bad_position) {
+    tampered = headers_with_bad_link(size, bad_position, bad_level)
+    for accepted in bad_position - (1 << bad_level) + 1..bad_position {
+      for newest in bad_position..size {
+        route = honest.build_proof(accepted, newest).headers
+        growth = Proof { headers: route.map(step => tampered[step.position]) }
+        var auditor = auditor_at(honest, accepted)
+        expect auditor.advance(growth, tampered[newest].hash()) fails :conflicting_links(_)
+      }
+    }
+  }
+}
