@@ -11,3 +11,9 @@
 4. A check succeeds only if every hop uses a link that its header lists and every recomputed hash matches. Nobody can convince me of an entry that isn't in the log whose hash I trust.
 5. A checked result comes only from a check that succeeded.
 6. As I follow a growing log, nobody can swap an entry that I could already check for another one.
+
+## Other rules
+- The check accepts any chain of listed links, and not just the shortest one that `build_proof` gives.
+- A payload can be any bytes, including none, and equal payloads make separate entries.
+- A proof between two entries stays the same as the log grows.
+- An Auditor never moves backward.

@@ -1,3 +1,74 @@
 # skiplog
 
-An authenticated skip log: an append-only log with short proofs that one entry precedes another.
+An authenticated skip log. It's an append-only log in which anyone who trusts one entry's hash can check that an older entry came before it, from a short chain of headers and without the log.
+
+Entry n links back to n − 2^k, for each k from zero up to the number of trailing zero bits in n. So entry 12 links to 11, 10 and 8, and entry 0 links to nothing. Each link carries the hash of the entry that it names.
+
+## Using it
+Add the package to your program with `stet add PATH/TO/THIS/FOLDER audit/skiplog`.
+
+```stet
+import json
+import audit/skiplog { Auditor, Proof, SkipLog }
+
+fn main() {
+  // The operator appends entries, and publishes the newest hash.
+  var trail = SkipLog.new()
+  _ = trail.append("ann signed in")
+  _ = trail.append("ann exported the payroll")
+  published = trail.append("ann signed out")
+
+  // A service proves that entry 1 precedes entry 2.
+  sent = json.encode(trail.build_proof(1, 2))
+
+  // An auditor needs only the hash. `verify` fails with a Rejection if the proof is bad.
+  checked = json.decode<Proof>(sent).verify(1, published.hash)
+  Console.print("{checked.has_payload("ann exported the payroll")}")  // true
+
+  // To follow the log as it grows, keep an Auditor, and give it a fresh proof each time.
+  var auditor = Auditor.new(trail.build_proof(0, 2), published.hash)
+  newer = trail.append("bo signed in")
+  auditor.advance(trail.build_proof(auditor.latest.position, newer.position), newer.hash)
+}
+```
+
+demo/main.stet is a longer example. `stet build demo/main.stet -o tmp/demo` builds it as tmp/demo.
+
+| Call | What it does |
+|-|-|
+| `log.append(payload)` | Adds an entry, and returns its position and hash. |
+| `log.size()`, `payload(n)`, `hash(n)`, `header(n)` | Read the log. The last three return none if there's no entry n. |
+| `log.build_proof(i, j)` | Returns a chain of headers from j back to i. It fails with `NoProof` if i > j, or if either is missing. If i = j, the chain has one header. |
+| `proof.verify(i, hash)` | Checks a proof against the trusted hash of j, and returns a `Checked`. |
+| `checked.earlier()`, `later()` | Return the position and hash of i and of j. |
+| `checked.has_payload(bytes)`, `payload_hash()` | Say what entry i holds. A proof carries only the hashes of payloads. |
+| `Auditor.new(proof, hash)` | Starts to follow a log, from a proof that goes back to entry 0. |
+| `auditor.advance(proof, hash)` | Moves on to a newer entry, given a proof from `auditor.latest` to it. |
+| `auditor.verify(proof, i)` | Checks a proof against `auditor.latest`. |
+
+**Use an Auditor if the operator might cheat.** `verify` alone shows that an old entry precedes a new one, but a new entry's long link could still jump over it to a rewritten past. An Auditor keeps at most 64 headers, and compares every such link with them. To resume later, save `auditor.history` and `auditor.latest.hash`, and pass them to `Auditor.new`.
+
+The log is kept in memory, and a million short entries take under 200 MB. Appending the same payloads again rebuilds it with the same hashes.
+
+## Hashes
+Both are SHA-256. A position is 8 bytes, big-endian, and links go from the nearest to the farthest.
+
+    payload hash = SHA-256(0x00, payload)
+    entry hash   = SHA-256(0x01, position, payload hash, and for each link its position and hash)
+
+A `Proof`, `Header` or `Link` can be sent as JSON, where a hash is 64 hex digits. `Hash.read(text)` reads one such hash. Stet marks its SHA-256 module as experimental, since no cryptographer has reviewed it.
+
+## What's proved
+- Every entry has exactly the links described above, and each one finds its entry and carries that entry's hash.
+- Appending changes no earlier entry's payload, header or hash.
+- A proof is built exactly when i ≤ j and both are in the log. It has at most 2·⌈log2(j − i + 1)⌉ + 1 headers, and passes the check against j's hash.
+- The check succeeds exactly when the chain starts at the trusted hash and ends at i, every header lists the links that its position calls for, every hop uses a listed link whose hash matches, and no two links give one entry different hashes. The result names the two ends of that chain.
+- Unless someone finds a SHA-256 collision, a proof that passes against one of a log's hashes has only that log's headers. And even if the operator made up every header, two proofs that pass against the same hash show the same header for entry i.
+- An Auditor advances exactly when the new chain leads to its latest entry and, joined to the history that it kept, passes the check. A refusal changes nothing.
+- None of the calls in the table can panic or loop forever, whatever it's given.
+
+The compiler enforces that only the verifier's module can make a `Checked`, since it's sealed. There, only `verify` does.
+
+## What's only tested
+- That the history which an Auditor keeps is the right one, so that it accepts all honest growth and catches every tampered link that jumps over its latest entry.
+- The payload hash, `has_payload`, the JSON and hex forms, and which reason a failure gives. The hash format is compared with values from Python's hashlib.
