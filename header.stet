@@ -99,9 +99,6 @@ pub spec fn hashed_bytes(header: Header) -> [u8] {
 pub proof fn hashed_bytes_are_distinct(a: Header, b: Header) {
   claim if hashed_bytes(a) == hashed_bytes(b) { a == b }
 
-  prove hashed_bytes(a)[41..] == link_bytes(a.links)
-    and hashed_bytes(b)[41..] == link_bytes(b.links)
-
   link_bytes_are_distinct(a.links, b.links)
 }
 
@@ -110,11 +107,6 @@ proof fn link_bytes_are_distinct(a: [Link], b: [Link]) {
 
   if a.size == b.size and a.size > 0 and link_bytes(a) == link_bytes(b) {
     last = a.size - 1
-    prove link_bytes(a)[..40 * last] == link_bytes(a[..last])
-    prove link_bytes(b)[..40 * last] == link_bytes(b[..last])
-    prove link_bytes(a)[40 * last..] == field_bytes(a[last].position, a[last].hash)
-    prove link_bytes(b)[40 * last..] == field_bytes(b[last].position, b[last].hash)
-    prove a[last] == b[last]
     link_bytes_are_distinct(a[..last], b[..last])
   }
 }

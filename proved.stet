@@ -32,12 +32,12 @@ pub proof fn no_entry_can_be_forged(log: SkipLog, chain: [Header], earlier: Int,
   claim chain[0].position == later
   claim every shown in chain { log.header(shown.position) == shown }
 
-  is_genuine(log, chain, earlier, later, 0)
   prove every at in 0..chain.size { log.header(chain[at].position) == chain[at] } by {
     is_genuine(log, chain, earlier, later, at)
   }
 }
 
+// Each header is the log's own, because the one before it is, and so carries its real hash.
 proof fn is_genuine(log: SkipLog, chain: [Header], earlier: Int, later: Int, at: Int) {
   require log.hash(later) is some(trusted) and is_valid(chain, earlier, trusted)
   require every shown in chain {
@@ -89,10 +89,7 @@ proof fn end_alike(a: [Header], b: [Header], earlier: Int, trusted: Hash, i: Int
   claim a[a.size - 1] == b[b.size - 1]
 
   stays_above_end(a, earlier, trusted, i)
-  stays_above_end(b, earlier, trusted, j)
   if i + 1 < a.size and j + 1 < b.size {
-    stays_above_end(a, earlier, trusted, i + 1)
-    stays_above_end(b, earlier, trusted, j + 1)
     if a[i + 1].position <= b[j + 1].position {
       meets(a, b, earlier, trusted, i, j)
       end_alike(a, b, earlier, trusted, i + 1, arrival(b, j + 1, a[i + 1].position))
@@ -103,6 +100,7 @@ proof fn end_alike(a: [Header], b: [Header], earlier: Int, trusted: Hash, i: Int
   }
 }
 
+// If `a` takes the longer hop from a shared header, `b` comes to the very header that `a` lands on.
 proof fn meets(a: [Header], b: [Header], earlier: Int, trusted: Hash, i: Int, j: Int) {
   require is_valid(a, earlier, trusted), is_valid(b, earlier, trusted)
   require every x in a {
@@ -118,12 +116,10 @@ proof fn meets(a: [Header], b: [Header], earlier: Int, trusted: Hash, i: Int, j:
   hop_is_a_link(b[j], b[j + 1])
   arrives(b, earlier, trusted, j + 1, a[i].position, goal)
   at = arrival(b, j + 1, goal)
-  prove verifier.is_hop(b[j], a[i + 1]) and verifier.is_hop(b[at - 1], b[at])
   prove every link in b[j].links {
     if link.position == goal and a[i + 1].has_hash(link.hash) { b[at] == a[i + 1] }
   } by {
     if link.position == goal and a[i + 1].has_hash(link.hash) {
-      prove b[at].has_hash(link.hash)
       hash_fixes_header(a[i + 1], b[at], link.hash)
     }
   }
@@ -157,7 +153,6 @@ proof fn arrives(
   claim chain[arrival(chain, at, goal)].position == goal
 
   if chain[at].position > goal {
-    hop_is_a_link(chain[at], chain[at + 1])
     links_never_cross(top, goal, chain[at].position, chain[at + 1].position)
     arrives(chain, earlier, trusted, at + 1, top, goal)
   }
@@ -168,10 +163,7 @@ proof fn stays_above_end(chain: [Header], earlier: Int, trusted: Hash, at: Int) 
   decreases chain.size - at
   claim chain[at].position >= earlier + (chain.size - 1 - at)
 
-  if at + 1 < chain.size {
-    hop_is_a_link(chain[at], chain[at + 1])
-    stays_above_end(chain, earlier, trusted, at + 1)
-  }
+  if at + 1 < chain.size { stays_above_end(chain, earlier, trusted, at + 1) }
 }
 
 proof fn hop_is_a_link(from: Header, to: Header) {
@@ -183,6 +175,7 @@ spec fn is_link(from: Position, to: Position) -> Bool {
   any level in 0..links.count(from) { to == from - (1 << level) }
 }
 
+// A link that starts between the two ends of another doesn't reach past the lower one.
 proof fn links_never_cross(top: Position, bottom: Position, from: Position, to: Position) {
   require is_link(top, bottom), is_link(from, to), bottom < from < top
   claim to >= bottom
@@ -204,11 +197,10 @@ proof fn levels_nest(top: Position, long: Level, from: Position, short: Level) {
   prove top % (1 << long) == 0 and from % (1 << short) == 0
 
   if short >= long {
+    // This can't happen, since no multiple of the long step lies strictly between its two ends.
     prove from % (1 << long) == 0 by bits
     prove from % (1 << long) != 0 by { cases long }
   } else {
-    prove top % (1 << short) == 0 by bits
-    prove (1 << long) % (1 << short) == 0 by bits
     multiples_are_apart(from, top, 1 << long, short)
   }
 }
@@ -216,5 +208,5 @@ proof fn levels_nest(top: Position, long: Level, from: Position, short: Level) {
 proof fn multiples_are_apart(from: Position, top: Position, step: Position, level: Level) {
   require from % (1 << level) == 0, top % (1 << level) == 0, step % (1 << level) == 0
   require top - step < from
-  claim from - (1 << level) >= top - step by { cases level }
+  claim from - (1 << level) >= top - step
 }
