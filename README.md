@@ -48,7 +48,7 @@ demo/main.stet is a longer example. `stet build demo/main.stet -o tmp/demo` buil
 
 **Use an Auditor if the operator might cheat.** `verify` alone shows that an old entry precedes a new one, but a new entry's long link could still jump over it to a rewritten past. An Auditor keeps at most 64 headers, and compares every such link with them. To resume later, save `auditor.history` and `auditor.latest.hash`, and pass them to `Auditor.new`.
 
-The log is kept in memory, and a million short entries take under 200 MB. Appending the same payloads again rebuilds it with the same hashes.
+The log is kept in memory, and a million short entries take under 200 MB. Appending the same payloads again rebuilds it with the same hashes. In an optimized build those million appends take under a second. A development build gets slow beyond some 30,000 entries, because there Stet's `idmap` checks itself on every append.
 
 ## Hashes
 Both are SHA-256. A position is 8 bytes, big-endian, and links go from the nearest to the farthest.
