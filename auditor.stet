@@ -50,6 +50,9 @@ pub fn Auditor.advance(edit self, growth: Proof, new_hash: Hash) fails Rejection
 // Checks that the entry at position `earlier` is, or precedes, `latest`.
 pub fn Auditor.verify(self, chain: Proof, earlier: Int) -> Checked fails Rejection {
   claim succeeds == is_valid(chain.headers, earlier, @latest.hash)
+  claim if succeeds {
+    result.describes(chain.headers, @latest.hash) and result.earlier().position == earlier
+  }
 
   chain.verify(earlier, @latest.hash)
 }

@@ -40,9 +40,19 @@ const payload_tag: u8 = 0
 const header_tag: u8 = 1
 
 pub fn hash_payload(payload: [u8]) -> Hash {
+  claim is_payload_hash(result, payload)
+
   var hasher = sha256.Sha256.new()
+  spec fresh = hasher
   hasher.add([payload_tag])
+  proof hasher.add_appends_input(fresh, [], [payload_tag])
+  proof hasher.digest_after_matches_spec([payload_tag], payload)
   Hash { bytes: hasher.digest_with(payload) }
+}
+
+// Whether this is the payload's hash, in the format that README.md gives.
+pub spec fn is_payload_hash(hash: Hash, payload: [u8]) -> Bool {
+  hash.bytes[..] == sha256.sha256_of([0] + payload)
 }
 
 // Returns the entry's hash, which covers its payload and, through its links, every earlier entry.

@@ -1,7 +1,7 @@
 // Checks a proof against a trusted hash. It needs no log, and trusts nothing in the proof.
 
 import json { Json }
-import ./header { Hash, Header, Link, hash_payload }
+import ./header { Hash, Header, Link, hash_payload, is_payload_hash }
 import ./links { Position }
 
 // A chain of headers that leads from a later entry, which comes first, back to an earlier one.
@@ -56,18 +56,27 @@ pub fn Checked.later(self) -> Link { reveal @findings.later }
 pub fn Checked.payload_hash(self) -> Hash { reveal @findings.payload_hash }
 
 // Returns true if this is what the earlier entry holds.
-pub fn Checked.has_payload(self, payload: [u8]) -> Bool { @payload_hash() == hash_payload(payload) }
+pub fn Checked.has_payload(self, payload: [u8]) -> Bool {
+  claim result == is_payload_hash(@payload_hash(), payload)
+
+  @payload_hash() == hash_payload(payload)
+}
+
+// Whether this result is about the two ends of the chain, and the hash that it was checked against.
+pub spec fn Checked.describes(self, chain: [Header], trusted: Hash) -> Bool {
+  chain.size > 0
+    and @later() == Link { position: chain[0].position, hash: trusted }
+    and @earlier().position == chain[chain.size - 1].position
+    and chain[chain.size - 1].has_hash(@earlier().hash)
+    and @payload_hash() == chain[chain.size - 1].payload_hash
+}
 
 // Checks that the entry at position `earlier` is, or precedes, the one whose hash is `trusted`.
 pub fn Proof.verify(self, earlier: Int, trusted: Hash) -> Checked fails Rejection {
   claim succeeds == is_valid(@headers, earlier, trusted)
-
-  // The result is about the two ends of this chain.
   claim if succeeds {
-    result.later() == Link { position: @headers[0].position, hash: trusted }
+    result.describes(@headers, trusted)
       and result.earlier().position == earlier
-      and @headers[@headers.size - 1].has_hash(result.earlier().hash)
-      and result.payload_hash() == @headers[@headers.size - 1].payload_hash
       and earlier <= result.later().position
   }
 

@@ -9,6 +9,15 @@ test "a checked proof names both ends, and vouches for the earlier payload" {
   expect not checked.has_payload("entry 13")
 }
 
+test "a checked entry has its own payload and no other" (payload: List<u8>, other: List<u8>) {
+  var log = log_of(3)
+  entry = log.append(payload)
+  checked = log.build_proof(3, 3).verify(3, entry.hash)
+  expect checked.has_payload(payload)
+  expect checked.has_payload(other) == (other == payload)
+  expect not checked.has_payload(payload + [0]) and not checked.has_payload([0] + payload)
+}
+
 test "a chain doesn't have to be the shortest" {
   log = log_of(9)
   expect chain_of(log, [8, 7, 6, 5, 4]).verify(4, hash_at(log, 8)).has_payload("entry 4")
