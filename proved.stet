@@ -6,11 +6,15 @@ import ./header { Hash, Header, hashed_bytes }
 
 import ./links { Level, Position }
 import ./log { SkipLog }
-import ./verifier { is_valid }
+import ./verifier { Proof, is_valid }
 
 spec fn collide(a: Header, b: Header) -> Bool {
   hashed_bytes(a) != hashed_bytes(b)
     and sha256.sha256_of(hashed_bytes(a)) == sha256.sha256_of(hashed_bytes(b))
+}
+
+spec fn payloads_collide(a: [u8], b: [u8]) -> Bool {
+  a != b and sha256.sha256_of([0] + a) == sha256.sha256_of([0] + b)
 }
 
 proof fn hash_fixes_header(a: Header, b: Header, hash: Hash) {
@@ -34,6 +38,36 @@ pub proof fn no_entry_can_be_forged(log: SkipLog, chain: [Header], earlier: Int,
 
   prove every at in 0..chain.size { log.header(chain[at].position) == chain[at] } by {
     is_genuine(log, chain, earlier, later, at)
+  }
+}
+
+// What an auditor acts on is true of the log. A result that was checked against one of its hashes
+// gives the earlier entry's real hash, and accepts that entry's payload and no other.
+pub proof fn checked_results_are_true(
+  log: SkipLog,
+  chain: Proof,
+  earlier: Int,
+  later: Int,
+  trusted: Hash,
+  payload: [u8],
+) {
+  require log.hash(later) == trusted
+  require every shown in chain.headers {
+    every position in 0..log.size() {
+      log.header(position) is some(real) and not collide(shown, real)
+    }
+  }
+
+  require if log.payload(earlier) is some(real) { not payloads_collide(payload, real) }
+  claim if chain.verify(earlier, trusted) returns checked {
+    checked.later().position == later
+      and checked.earlier().hash == log.hash(earlier)
+      and checked.has_payload(payload) == (log.payload(earlier) == payload)
+  }
+
+  if is_valid(chain.headers, earlier, trusted) {
+    no_entry_can_be_forged(log, chain.headers, earlier, later)
+    prove log.header(earlier) == chain.headers[chain.headers.size - 1]
   }
 }
 
