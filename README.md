@@ -48,6 +48,8 @@ demo/main.stet is a longer example. `stet build demo/main.stet -o tmp/demo` buil
 
 **Use an Auditor if the operator might cheat.** `verify` alone shows that an old entry precedes a new one, but a new entry's long link could still jump over it to a rewritten past. An Auditor keeps at most 64 headers, and compares every such link with them. To resume later, save `auditor.history` and `auditor.latest.hash`, and pass them to `Auditor.new`.
 
+**Check every proof against the hash that you trust, and not against one that a check returned.** If the operator cheats, the hash in `checked.earlier()` can vouch for another past. Say that entry 8's long link names a forged entry 4. The chain 8, 4 shows the forgery. The chain 8, 7 passes too, and against the hash of 7 that it returns, the chain 7, 6, 4 shows the real entry. Against the hash of 8, the whole chain 8, 7, 6, 4 is refused.
+
 The log is kept in memory, and a million short entries take under 200 MB. Appending the same payloads again rebuilds it with the same hashes. In an optimized build those million appends take under a second. A development build gets slow beyond some 30,000 entries, because there Stet's `idmap` checks itself on every append.
 
 ## Hashes

@@ -55,6 +55,26 @@ test "a new link can't jump over the latest entry to a forged one" {
   expect auditor.advance(growth, two_faced.hash()) fails :conflicting_links(4)
 }
 
+// README.md warns of this. No one proof has both versions of entry 4, so no check can notice.
+test "the hash that a check returns can vouch for another past than the trusted hash does" {
+  honest = log_of(9)
+  forged_4 = header_at(log_of(9, forged_at: 4), 4)
+  var two_faced = header_at(honest, 8)
+  two_faced.links[2].hash = forged_4.hash()
+  auditor = Auditor.new(Proof { headers: [two_faced, header_at(honest, 0)] }, two_faced.hash())
+  expect auditor.verify(Proof { headers: [two_faced, forged_4] }, 4).has_payload("forged")
+
+  entry_7 = auditor.verify(Proof { headers: [two_faced, header_at(honest, 7)] }, 7).earlier()
+  onward = chain_of(honest, [7, 6, 4])
+  expect onward.verify(4, entry_7.hash).has_payload("entry 4")
+
+  // Asked about the whole chain, the auditor refuses the second version.
+  expect auditor.verify(
+    Proof { headers: [two_faced] + onward.headers },
+    4,
+  ) fails :conflicting_links(4)
+}
+
 // Returns a log's headers, with one link's hash replaced and all the later hashes made to fit.
 fn headers_with_bad_link(size: Size, bad_position: Int, bad_level: Int) -> List<Header> {
   var headers = List<Header>()

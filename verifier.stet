@@ -46,7 +46,8 @@ type Findings { earlier: Link, later: Link, payload_hash: Hash }
 // What a proof showed. It's sealed, and `Proof.verify` is the only function that makes one.
 pub type Checked { findings: Sealed<Findings> }
 
-// Returns the entry that was asked about. Its hash can now be trusted too.
+// Returns the entry that was asked about. Don't check further proofs against its hash if the
+// operator might cheat, since they could contradict what the trusted hash shows.
 pub fn Checked.earlier(self) -> Link { reveal @findings.earlier }
 
 // Returns the entry whose hash was trusted.
