@@ -65,12 +65,13 @@ A `Proof`, `Header` or `Link` can be sent as JSON, where a hash is 64 hex digits
 - Appending changes no earlier entry's payload, header or hash.
 - A proof is built exactly when i ≤ j and both are in the log. It has at most 2·⌈log2(j − i + 1)⌉ + 1 headers, and passes the check against j's hash.
 - The check succeeds exactly when the chain starts at the trusted hash and ends at i, every header lists the links that its position calls for, every hop uses a listed link whose hash matches, and no two links give one entry different hashes. The result names the two ends of that chain.
+- Every `Checked`, whichever function made it, is about the two ends of a chain that passes the check.
 - Unless someone finds a SHA-256 collision, a proof that passes against one of a log's hashes has only that log's headers. And even if the operator made up every header, two proofs that pass against the same hash show the same header for entry i.
 - Against one of a log's hashes, and barring a collision, `checked.earlier()` has entry i's real hash, and `has_payload` is true for its payload and no other. `auditor.verify` is the same check, against `auditor.latest`.
 - An Auditor advances exactly when the new chain leads to its latest entry and, joined to the history that it kept, passes the check. A refusal changes nothing.
 - None of the calls in the table can panic or loop forever, whatever it's given.
 
-The compiler enforces that only the verifier's module can make a `Checked`, since it's sealed. There, only `verify` does.
+The compiler stops an importer from building, editing or decoding a `Checked` or an `Auditor`, and test/misuse.sh tests that it does.
 
 ## What's only tested
 - That the history which an Auditor keeps is the right one, so that it accepts all honest growth and catches every tampered link that jumps over its latest entry.

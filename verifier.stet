@@ -44,7 +44,9 @@ sealed Sealed
 type Findings { earlier: Link, later: Link, payload_hash: Hash }
 
 // What a proof showed. It's sealed, and `Proof.verify` is the only function that makes one.
-pub type Checked { findings: Sealed<Findings> }
+pub type Checked { findings: Sealed<Findings>, chain: ProofOnly<List<Header>> }
+  // Even this module can't make one that no valid chain supports.
+  claim is_valid(@chain, @earlier().position, @later().hash) and @describes(@chain, @later().hash)
 
 // Returns the entry that was asked about. Don't check further proofs against its hash if the
 // operator might cheat, since they could contradict what the trusted hash shows.
@@ -108,7 +110,7 @@ pub fn Proof.verify(self, earlier: Int, trusted: Hash) -> Checked fails Rejectio
     payload_hash: last.payload_hash,
   }
 
-  Checked { findings: Sealed(findings) }
+  Checked { findings: Sealed(findings), chain: proof_only(@headers) }
 }
 
 fn check_hop(from: Header, to: Header) fails Rejection {
