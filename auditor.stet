@@ -6,7 +6,8 @@
 // chain, and compares the new links with it.
 
 import ./header { Hash, Header, Link }
-import ./verifier { Checked, Proof, Rejection, is_valid }
+import ./links { Position, farthest }
+import ./verifier { Checked, Proof, Rejection, is_chain, is_hop, is_valid }
 
 pub type Auditor {
   // The newest entry that has been accepted.
@@ -14,14 +15,20 @@ pub type Auditor {
   // The shortest proof from entry 0 to `latest`. To resume later, save both and call `new`.
   pub readonly history: Proof,
 }
-  claim @history.headers.size > 0
+  claim is_valid(@history.headers, 0, @latest.hash)
     and @history.headers[0].position == @latest.position
-    and @history.headers[0].has_hash(@latest.hash)
+  claim takes_longest_links(@history.headers) and @history.headers.size <= 64
 
 // Starts from a trusted hash, and a proof from entry 0 to the entry that has it.
 pub fn Auditor.new(history: Proof, trusted: Hash) -> Auditor fails Rejection {
   claim succeeds == is_valid(history.headers, 0, trusted)
   claim if succeeds { result.latest.hash == trusted }
+  claim if succeeds {
+    every kept in result.history.headers { history.headers.has(kept) }
+  }
+
+  // An auditor that's resumed from what it saved is the same as before.
+  claim if succeeds and takes_longest_links(history.headers) { result.history == history }
 
   checked = history.verify(0, trusted)
   Auditor { latest: checked.later(), history: Proof { headers: shortened(history.headers) } }
@@ -60,13 +67,58 @@ pub fn Auditor.verify(self, chain: Proof, earlier: Int) -> Checked fails Rejecti
 // Keeps the headers that are reached by always taking the longest link. Links never cross, so every
 // chain that ends at 0 has them all.
 fn shortened(chain: [Header]) -> List<Header> {
-  proved require chain.size > 0
-  claim result.size > 0 and result[0] == chain[0]
+  proved require is_chain(chain) and chain[chain.size - 1].position == 0
+  claim is_chain(result) and result[0] == chain[0] and result[result.size - 1].position == 0
+  claim takes_longest_links(result) and result.size <= 64
+  claim every header in result { chain.has(header) }
+  claim if takes_longest_links(chain) { result == chain }
 
   var kept: List<Header> = [chain[0]]
-  for header in chain[1..] {
+  for done, header in chain[1..] {
+    invariant 1 <= kept.size <= 64 and kept[0] == chain[0]
+    invariant every found in kept { chain.has(found) }
+    invariant every at in 1..kept.size { is_hop(kept[at - 1], kept[at]) }
+    invariant takes_longest_links(kept)
+    invariant if takes_longest_links(chain) { kept == chain[..done + 1] }
+    invariant is_under(kept[kept.size - 1].position, chain[done].position)
+    invariant kept[kept.size - 1].position == 0
+      or links.count(kept[kept.size - 1].position) >= kept.size
+
+    proof next_hop(chain, done, kept[kept.size - 1])
     if kept[kept.size - 1].links.last()?.position == header.position { kept.push(header) }
   }
 
   kept
+}
+
+// Whether each hop uses its header's longest link.
+pub spec fn takes_longest_links(chain: [Header]) -> Bool {
+  every at in 1..chain.size {
+    chain[at - 1].position > 0 and chain[at].position == farthest(chain[at - 1].position)
+  }
+}
+
+// Whether this position is `top`, or one that its longest link jumps over.
+spec fn is_under(top: Position, position: Position) -> Bool {
+  position == top or (position < top and farthest(top) < position)
+}
+
+// A chain that's under a header's longest link stays there, until it comes to the very header that
+// the link names.
+proof fn next_hop(chain: [Header], at: Int, top: Header) {
+  require is_chain(chain), 0 <= at < chain.size - 1, chain.has(top)
+  require is_under(top.position, chain[at].position)
+  claim top.position > 0 and top.links.last()?.position == farthest(top.position)
+  claim farthest(top.position) <= chain[at + 1].position < top.position
+  claim if chain[at + 1].position == farthest(top.position) { is_hop(top, chain[at + 1]) }
+
+  verifier.hop_is_a_link(chain[at], chain[at + 1])
+  if chain[at].position < top.position {
+    links.links_never_cross(
+      top.position,
+      farthest(top.position),
+      chain[at].position,
+      chain[at + 1].position,
+    )
+  }
 }

@@ -33,6 +33,24 @@ test "an auditor needs a history that goes back to entry 0" {
   expect Auditor.new(log.build_proof(4, 7), hash_at(log, 7)) fails :wrong_end(4)
 }
 
+test "an auditor at the highest position keeps 64 headers" {
+  // Entry 2^63 − 1 gets back to 0 by losing one bit at a time, so this adds them from the top.
+  filler = hash_payload("any")
+  var chain: List<Header> = [Header { position: 0, payload_hash: filler, links: [] }]
+  for bit in reverse 0..63 {
+    position = chain[0].position + (1 << bit)
+    listed = List.filled_by(bit + 1, level => Link {
+      position: position - (1 << level),
+      hash: if level == bit { chain[0].hash() } else { filler },
+    })
+
+    chain.insert(0, Header { position, payload_hash: filler, links: listed })
+  }
+
+  auditor = Auditor.new(Proof { headers: chain }, chain[0].hash())
+  expect auditor.latest.position == Int.max_value() and auditor.history.headers.size == 64
+}
+
 test "a rewritten, shortened or skipped history is refused, and changes nothing" {
   honest = log_of(14)
   forged = log_of(14, forged_at: each(0..=7))

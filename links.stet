@@ -64,3 +64,56 @@ pub spec fn ceil_log2(n: Int) -> Int {
 
   (n - 1).bit_width()
 }
+
+// Where an entry's longest link goes. Unless that's entry 0, it has more links than this one.
+pub spec fn farthest(from: Position) -> Position {
+  require from > 0
+  claim is_link(from, result) and result < from
+  claim every level in 0..count(from) { target(from, level) >= result }
+  claim result == 0 or count(result) > count(from)
+
+  zeros = from.trailing_zeros()
+  next = target(from, zeros)
+  prove next == 0 or next.trailing_zeros() > zeros by bits
+  next
+}
+
+pub spec fn is_link(from: Position, to: Position) -> Bool {
+  any level in 0..count(from) { to == from - (1 << level) }
+}
+
+// A link that starts between the two ends of another doesn't reach past the lower one.
+pub proof fn links_never_cross(top: Position, bottom: Position, from: Position, to: Position) {
+  require is_link(top, bottom), is_link(from, to), bottom < from < top
+  claim to >= bottom
+
+  prove every long in 0..count(top) {
+    every short in 0..count(from) {
+      if bottom == top - (1 << long) { from - (1 << short) >= bottom }
+    }
+  } by {
+    if bottom == top - (1 << long) { levels_nest(top, long, from, short) }
+  }
+}
+
+proof fn levels_nest(top: Position, long: Level, from: Position, short: Level) {
+  require long < count(top), short < count(from)
+  require top - (1 << long) < from < top
+  claim from - (1 << short) >= top - (1 << long)
+
+  prove top % (1 << long) == 0 and from % (1 << short) == 0
+
+  if short >= long {
+    // This can't happen, since no multiple of the long step lies strictly between its two ends.
+    prove from % (1 << long) == 0 by bits
+    prove from % (1 << long) != 0 by { cases long }
+  } else {
+    multiples_are_apart(from, top, 1 << long, short)
+  }
+}
+
+proof fn multiples_are_apart(from: Position, top: Position, step: Position, level: Level) {
+  require from % (1 << level) == 0, top % (1 << level) == 0, step % (1 << level) == 0
+  require top - step < from
+  claim from - (1 << level) >= top - step
+}

@@ -3,10 +3,9 @@
 
 import sha256
 import ./header { Hash, Header, hashed_bytes }
-
-import ./links { Level, Position }
+import ./links { Position, is_link, links_never_cross }
 import ./log { SkipLog }
-import ./verifier { Proof, is_valid }
+import ./verifier { Proof, hop_is_a_link, is_valid }
 
 spec fn collide(a: Header, b: Header) -> Bool {
   hashed_bytes(a) != hashed_bytes(b)
@@ -198,49 +197,4 @@ proof fn stays_above_end(chain: [Header], earlier: Int, trusted: Hash, at: Int) 
   claim chain[at].position >= earlier + (chain.size - 1 - at)
 
   if at + 1 < chain.size { stays_above_end(chain, earlier, trusted, at + 1) }
-}
-
-proof fn hop_is_a_link(from: Header, to: Header) {
-  require from.is_well_formed(), verifier.is_hop(from, to)
-  claim is_link(from.position, to.position) and to.position < from.position
-}
-
-spec fn is_link(from: Position, to: Position) -> Bool {
-  any level in 0..links.count(from) { to == from - (1 << level) }
-}
-
-// A link that starts between the two ends of another doesn't reach past the lower one.
-proof fn links_never_cross(top: Position, bottom: Position, from: Position, to: Position) {
-  require is_link(top, bottom), is_link(from, to), bottom < from < top
-  claim to >= bottom
-
-  prove every long in 0..links.count(top) {
-    every short in 0..links.count(from) {
-      if bottom == top - (1 << long) { from - (1 << short) >= bottom }
-    }
-  } by {
-    if bottom == top - (1 << long) { levels_nest(top, long, from, short) }
-  }
-}
-
-proof fn levels_nest(top: Position, long: Level, from: Position, short: Level) {
-  require long < links.count(top), short < links.count(from)
-  require top - (1 << long) < from < top
-  claim from - (1 << short) >= top - (1 << long)
-
-  prove top % (1 << long) == 0 and from % (1 << short) == 0
-
-  if short >= long {
-    // This can't happen, since no multiple of the long step lies strictly between its two ends.
-    prove from % (1 << long) == 0 by bits
-    prove from % (1 << long) != 0 by { cases long }
-  } else {
-    multiples_are_apart(from, top, 1 << long, short)
-  }
-}
-
-proof fn multiples_are_apart(from: Position, top: Position, step: Position, level: Level) {
-  require from % (1 << level) == 0, top % (1 << level) == 0, step % (1 << level) == 0
-  require top - step < from
-  claim from - (1 << level) >= top - step
 }

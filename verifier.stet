@@ -146,9 +146,14 @@ fn check_links_agree(listed: [Link]) fails Rejection {
 
 // The proofs that pass the check.
 pub spec fn is_valid(headers: [Header], earlier: Int, trusted: Hash) -> Bool {
-  headers.size > 0
+  is_chain(headers)
     and headers[0].has_hash(trusted)
     and headers[headers.size - 1].position == earlier
+}
+
+// Whether these headers make an unbroken chain, wherever it starts and ends.
+pub spec fn is_chain(headers: [Header]) -> Bool {
+  headers.size > 0
     and (every header in headers { header.is_well_formed() })
     and (every at in 1..headers.size { is_hop(headers[at - 1], headers[at]) })
     and links_agree(headers)
@@ -169,4 +174,9 @@ pub spec fn links_agree(headers: [Header]) -> Bool {
       }
     }
   }
+}
+
+pub proof fn hop_is_a_link(from: Header, to: Header) {
+  require from.is_well_formed(), is_hop(from, to)
+  claim links.is_link(from.position, to.position) and to.position < from.position
 }
