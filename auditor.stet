@@ -49,6 +49,10 @@ pub fn Auditor.advance(edit self, growth: Proof, new_hash: Hash) fails Rejection
       and growth.headers[growth.headers.size - 1].has_hash(before.latest.hash)
       and is_valid(growth.headers + before.history.headers[1..], 0, new_hash))
 
+  claim if succeeds {
+    every kept in @history.headers { (growth.headers + before.history.headers[1..]).has(kept) }
+  }
+
   checked = growth.verify(@latest.position, new_hash)
   if checked.earlier() != @latest { fail :hash_mismatch(@latest.position) }
   self = Auditor.new(Proof { headers: growth.headers + @history.headers[1..] }, new_hash)

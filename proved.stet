@@ -4,6 +4,7 @@
 part proofs/chains
 
 import sha256
+import ./auditor { Auditor }
 import ./header { Hash, Header, hashed_bytes }
 import ./links { Position, is_link, links_never_cross }
 import ./log { SkipLog }
@@ -78,4 +79,67 @@ pub proof fn one_hash_fixes_each_entry(a: [Header], b: [Header], earlier: Int, t
 
   hash_fixes_header(a[0], b[0], trusted)
   end_alike(a, b, 0, 0)
+}
+
+// What an operator sends when it says that the log has grown. It may be anything.
+pub data Offer { growth: Proof, new_hash: Hash }
+
+spec fn offered_headers(offers: [Offer]) -> [Header] {
+  claim every offer in offers { is_among(offer.growth.headers, result) }
+
+  last = offers.last() else return []
+  offered_headers(offers[..offers.size - 1]) + last.growth.headers
+}
+
+// An auditor checks an entry, is given any number of offers, and checks that position again.
+// Returns false if both checks passed and showed different entries, which never happens.
+pub fn no_entry_can_be_swapped(
+  start: Auditor,
+  before: Proof,
+  offers: [Offer],
+  after: Proof,
+  position: Int,
+) -> Bool {
+  spec seen = start.history.headers + before.headers + after.headers + offered_headers(offers)
+
+  claim if never_collide(seen, seen) { result }
+
+  first = start.verify(before, position) catch _ { return true }
+  spec is_sound = never_collide(seen, seen)
+    and is_chain(after.headers)
+    and after.headers[after.headers.size - 1].position == position
+
+  prove if is_sound { position <= start.latest.position } by {
+    hash_fixes_header(before.headers[0], start.history.headers[0], start.latest.hash)
+    descends(before.headers, 0, before.headers.size - 1)
+  }
+
+  var follower = copy start
+  for offer in offers {
+    invariant follower.latest.position >= start.latest.position
+    invariant is_among(follower.history.headers, seen)
+    invariant if is_sound and touches(after.headers, follower.history.headers) {
+      touches(after.headers, start.history.headers)
+    }
+
+    spec was = follower
+    follower.advance(offer.growth, offer.new_hash) catch _ { continue }
+    prove is_among(offer.growth.headers, seen)
+    prove if is_sound and touches(after.headers, follower.history.headers) {
+      touches(after.headers, was.history.headers)
+    } by {
+      touches_older_history(after.headers, was, offer.growth.headers, follower, seen)
+    }
+  }
+
+  second = follower.verify(after, position) catch _ { return true }
+  prove if never_collide(seen, seen) {
+    before.headers[before.headers.size - 1] == after.headers[after.headers.size - 1]
+  } by {
+    hash_fixes_header(after.headers[0], follower.history.headers[0], follower.latest.hash)
+    prove touches(after.headers, follower.history.headers)
+    history_fixes_each_entry(start, before.headers, after.headers, position, seen)
+  }
+
+  first.earlier() == second.earlier() and first.payload_hash() == second.payload_hash()
 }

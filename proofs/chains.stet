@@ -114,3 +114,127 @@ proof fn descends(chain: [Header], from: Int, to: Int) {
 
   if from < to { descends(chain, from + 1, to) }
 }
+
+spec fn is_among(chain: [Header], seen: [Header]) -> Bool {
+  every shown in chain { seen.has(shown) }
+}
+
+// Whether two chains have a header in common.
+spec fn touches(a: [Header], b: [Header]) -> Bool {
+  any i in 0..a.size {
+    any j in 0..b.size { a[i] == b[j] }
+  }
+}
+
+// A chain that touches an auditor's new history, and goes on to an entry that the auditor had
+// already accepted, touches its old history too.
+proof fn touches_older_history(
+  chain: [Header],
+  was: Auditor,
+  growth: [Header],
+  now: Auditor,
+  seen: [Header],
+) {
+  spec history = was.history.headers
+  spec joined = growth + history[1..]
+
+  require never_collide(seen, seen), is_among(chain, seen), is_among(growth, seen)
+  require is_among(history, seen)
+  require is_chain(chain), chain[chain.size - 1].position <= was.latest.position
+  require growth.size > 0, growth[growth.size - 1].has_hash(was.latest.hash)
+  require is_valid(joined, 0, now.latest.hash), is_among(now.history.headers, joined)
+  require touches(chain, now.history.headers)
+
+  claim touches(chain, history)
+
+  hash_fixes_header(growth[growth.size - 1], history[0], was.latest.hash)
+  prove joined[growth.size - 1..] == history
+  prove is_among(joined, seen)
+  prove never_collide(chain, joined)
+  prove touches(chain, joined)
+  prove every i in 0..chain.size {
+    every j in 0..joined.size {
+      if chain[i] == joined[j] { touches(chain, history) }
+    }
+  } by {
+    if chain[i] == joined[j] { touches_tail(chain, joined, i, j, growth.size - 1) }
+  }
+}
+
+// If `a` touches a chain to entry 0, it also touches each tail of it that starts no lower than
+// where `a` ends.
+proof fn touches_tail(a: [Header], b: [Header], i: Int, j: Int, tail: Int) {
+  require is_chain(a), is_chain(b), never_collide(a, b), b[b.size - 1].position == 0
+  require 0 <= tail < b.size, a[a.size - 1].position <= b[tail].position
+  require 0 <= i < a.size, 0 <= j < b.size, a[i] == b[j]
+  decreases b.size - j
+  claim touches(a, b[tail..])
+
+  if j >= tail {
+    prove a[i] == b[tail..][j - tail]
+  } else {
+    descends(b, j, tail)
+    descends(b, j + 1, tail)
+    if a[i + 1].position <= b[j + 1].position {
+      meets(a, b, i, j)
+      touches_tail(a, b, i + 1, arrival(b, j + 1, a[i + 1].position), tail)
+    } else {
+      meets(b, a, j, i)
+      touches_tail(a, b, arrival(a, i + 1, b[j + 1].position), j + 1, tail)
+    }
+  }
+}
+
+// A chain that touches an auditor's history shows the same entry as one that the auditor accepts.
+proof fn history_fixes_each_entry(
+  holder: Auditor,
+  accepted: [Header],
+  other: [Header],
+  position: Int,
+  seen: [Header],
+) {
+  spec history = holder.history.headers
+
+  require never_collide(seen, seen), is_among(accepted, seen), is_among(other, seen)
+  require is_among(history, seen), is_valid(accepted, position, holder.latest.hash)
+  require is_chain(other), other[other.size - 1].position == position, touches(other, history)
+
+  claim accepted[accepted.size - 1] == other[other.size - 1]
+
+  hash_fixes_header(accepted[0], history[0], holder.latest.hash)
+  prove never_collide(history, accepted) and never_collide(accepted, other)
+  prove every i in 0..other.size {
+    every j in 0..history.size {
+      if other[i] == history[j] { accepted[accepted.size - 1] == other[other.size - 1] }
+    }
+  } by {
+    if other[i] == history[j] {
+      descends(other, i, other.size - 1)
+      visits_history(history, accepted, 0, 0, j)
+      prove every k in 0..accepted.size {
+        if accepted[k] == history[j] { accepted[accepted.size - 1] == other[other.size - 1] }
+      } by {
+        if accepted[k] == history[j] { end_alike(accepted, other, k, i) }
+      }
+    }
+  }
+}
+
+// No link jumps over a header of a history, so a chain that has joined one visits all of its
+// headers, as far back as that chain goes.
+proof fn visits_history(history: [Header], chain: [Header], i: Int, j: Int, goal: Int) {
+  require is_chain(history), auditor.takes_longest_links(history), is_chain(chain)
+  require never_collide(history, chain)
+  require 0 <= i <= goal < history.size, 0 <= j < chain.size, history[i] == chain[j]
+  require chain[chain.size - 1].position <= history[goal].position
+  decreases goal - i
+  claim chain.has(history[goal])
+
+  if i < goal {
+    descends(history, i, goal)
+    descends(history, i + 1, goal)
+    hop_is_a_link(chain[j], chain[j + 1])
+    meets(history, chain, i, j)
+    visits_history(history, chain, i + 1, arrival(chain, j + 1, history[i + 1].position), goal)
+  }
+}
