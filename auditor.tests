@@ -1,3 +1,4 @@
+import random
 import ./header { hash_payload }
 import ./helpers { chain_of, hash_at, header_at, log_of }
 import ./links
@@ -122,6 +123,66 @@ test "a tampered link that jumps over the latest entry is always caught" {
         var auditor = auditor_at(honest, accepted)
         expect auditor.advance(growth, tampered[newest].hash()) fails :conflicting_links(_)
       }
+    }
+  }
+}
+
+// Returns two versions of each entry, by position. Most links stay within a version, but about one
+// in six crosses to the other.
+fn tangled_log(size: Size, edit rng: random.Rng) -> List<List<Header>> {
+  var entries = List<List<Header>>()
+  for position in 0..size {
+    var versions = List<Header>()
+    for version in 0..2 {
+      listed = List.filled_by(links.count(position), level => {
+        target = position - (1 << level)
+        linked = if rng.below(6) == 0 { 1 - version } else { version }
+        Link { position: target, hash: entries[target][linked].hash() }
+      })
+
+      payload_hash = hash_payload("entry {position}, version {version}")
+      versions.push(Header { position, payload_hash, links: listed })
+    }
+
+    entries.push(versions)
+  }
+
+  entries
+}
+
+// Returns every chain that follows links from this header, and goes no further back than `lowest`.
+fn all_chains(entries: [List<Header>], top: Header, lowest: Int) -> List<Proof> {
+  var chains: List<Proof> = [Proof { headers: [top] }]
+  for link in top.links {
+    if link.position < lowest { break }
+    next = entries[link.position].first_where(found => found.hash() == link.hash)
+      else panic("each link names one of the versions")
+    for rest in all_chains(entries, next, lowest) {
+      chains.push(Proof { headers: [top] + rest.headers })
+    }
+  }
+
+  chains
+}
+
+test "however an operator tangles two logs, an auditor sees one version of each entry" (seed: u64) {
+  var rng = random.new(seed), shown = Map<Position, Link>()
+  entries = tangled_log(13, edit rng)
+  var auditor = Auditor.new(Proof { headers: [entries[0][0]] }, entries[0][0].hash())
+  for position in 1..entries.size {
+    // Leaving some entries out makes the auditor advance by longer steps.
+    if rng.below(3) == 0 { continue }
+    for offered in entries[position] {
+      for growth in all_chains(entries, offered, auditor.latest.position) {
+        auditor.advance(growth, offered.hash()) catch _ { continue }
+        expect auditor.latest == Link { position, hash: offered.hash() }
+      }
+    }
+
+    for chain in all_chains(entries, auditor.history.headers[0], 0) {
+      earlier = chain.headers[chain.headers.size - 1].position
+      checked = auditor.verify(chain, earlier) catch _ { continue }
+      expect shown.get_or_insert(earlier, checked.earlier()) == checked.earlier()
     }
   }
 }
