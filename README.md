@@ -68,7 +68,8 @@ A `Proof`, `Header` or `Link` can be sent as JSON, where a hash is 64 hex digits
 - Every `Checked`, whichever function made it, is about the two ends of a chain that passes the check.
 - Unless someone finds a SHA-256 collision, a proof that passes against one of a log's hashes has only that log's headers. And even if the operator made up every header, two proofs that pass against the same hash show the same header for entry i.
 - Against one of a log's hashes, and barring a collision, `checked.earlier()` has entry i's real hash, and `has_payload` is true for its payload and no other. `auditor.verify` is the same check, against `auditor.latest`.
-- An Auditor's history is always a chain from `latest` back to entry 0 that passes the check. It takes the longest link at each hop, and has at most 64 headers. `Auditor.new` accepts it, and keeps all of it.
+- An Auditor's history is always a chain from `latest` back to entry 0 that passes the check. It takes the longest link at each hop, and has at most 64 headers. Resuming from it gives the same Auditor.
+- An Auditor can start at any entry of an honest log, and then accepts that log's proof for any later entry, every time.
 - An Auditor advances exactly when the new chain leads to its latest entry and, joined to the history that it kept, passes the check. A refusal changes nothing.
 - Barring a collision, nobody can swap an entry under an Auditor. If `auditor.verify` shows entry i, then after any number of calls to `advance`, accepted or refused, it never shows another hash or payload hash for i. That holds even if the operator made up every header.
 - None of the calls in the table can panic or loop forever, whatever it's given.
@@ -76,5 +77,4 @@ A `Proof`, `Header` or `Link` can be sent as JSON, where a hash is 64 hex digits
 The compiler stops an importer from building, editing or decoding a `Checked` or an `Auditor`, and test/misuse.sh tests that it does.
 
 ## What's only tested
-- That an Auditor accepts all honest growth.
 - The JSON and hex forms, and which reason a failure gives. The hash format is compared with values from Python's hashlib.

@@ -106,6 +106,11 @@ pub fn SkipLog.build_proof(self, earlier: Int, later: Int) -> Proof fails NoProo
     @hash(later) is some(trusted) and verifier.is_valid(result.headers, earlier, trusted)
   }
 
+  // It has only this log's headers.
+  claim if succeeds {
+    @has_all(result.headers) and result.headers[0].position == later
+  }
+
   if not 0 <= earlier < @size() { fail :no_such_entry(earlier) }
   if not 0 <= later < @size() { fail :no_such_entry(later) }
   if earlier > later { fail :out_of_order(earlier, later) }
@@ -169,6 +174,11 @@ pub spec fn SkipLog.holds(self, found: Header) -> Bool {
   found.position < @size()
     and found
       == header_in(@entries.values, found.position, @entries.values[found.position].payload_hash)
+}
+
+// Whether each of these is the header that the log gives for its position.
+pub spec fn SkipLog.has_all(self, headers: [Header]) -> Bool {
+  every found in headers { @header(found.position) == found }
 }
 
 // Whether each link has the hash of the log's entry at its position.

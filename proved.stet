@@ -1,11 +1,12 @@
-// Laws about what an attacker can't do. Nothing here runs. Each law supposes that the headers in
-// question aren't a SHA-256 collision, which no proof can rule out.
+// Laws about what an attacker can't do, and what an honest operator always can. Nothing here runs.
+// A law about an attacker supposes that the headers and payloads in question aren't a SHA-256
+// collision, which no proof can rule out.
 
 part proofs/chains
 
 import sha256
 import ./auditor { Auditor }
-import ./header { Hash, Header, hashed_bytes }
+import ./header { Hash, Header, Link, hashed_bytes }
 import ./links { Position, is_link, links_never_cross }
 import ./log { SkipLog }
 import ./verifier { Proof, hop_is_a_link, is_chain, is_valid }
@@ -142,4 +143,38 @@ pub fn no_entry_can_be_swapped(
   }
 
   first.earlier() == second.earlier() and first.payload_hash() == second.payload_hash()
+}
+
+// An auditor can start at any entry of an honest log, and then has only that log's headers.
+pub fn honest_start_is_accepted(log: SkipLog, position: Int) -> Auditor {
+  claim succeeds == (0 <= position < log.size())
+  claim if succeeds {
+    result.latest.position == position and log.has_all(result.history.headers)
+  }
+
+  history = log.build_proof(0, position)
+  Auditor.new(history, history.headers[0].hash())
+}
+
+// Such an auditor accepts the log's proof for any entry from its latest one on, and afterward it
+// still has only the log's headers. Appending keeps that true too, since it changes no header.
+pub fn honest_growth_is_accepted(log: SkipLog, edit follower: Auditor, newer: Link) {
+  proved require log.has_all(follower.history.headers)
+  proved require log.hash(newer.position) == newer.hash, newer.position >= follower.latest.position
+  claim succeeds and follower.latest == newer and log.has_all(follower.history.headers)
+
+  growth = log.build_proof(follower.latest.position, newer.position)
+  spec history = follower.history.headers
+  spec joined = growth.headers + history[1..]
+  prove growth.headers[growth.headers.size - 1] == history[0]
+  prove log.has_all(joined)
+  proof own_links_agree(log, joined)
+  proof chains_join(growth.headers, history)
+  prove is_valid(joined, 0, newer.hash)
+  follower.advance(growth, newer.hash)
+}
+
+// An auditor that's resumed from what it saved is the same auditor.
+pub proof fn resuming_loses_nothing(saved: Auditor) {
+  claim Auditor.new(saved.history, saved.latest.hash) == saved
 }

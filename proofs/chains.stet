@@ -238,3 +238,19 @@ proof fn visits_history(history: [Header], chain: [Header], i: Int, j: Int, goal
     visits_history(history, chain, i + 1, arrival(chain, j + 1, history[i + 1].position), goal)
   }
 }
+
+// Each link in a log's own headers has the hash of the log's entry, so no two of them conflict.
+proof fn own_links_agree(log: SkipLog, headers: [Header]) {
+  require log.has_all(headers)
+  claim verifier.links_agree(headers)
+
+  prove every found in headers {
+    every link in found.links { log.hash(link.position) == link.hash }
+  }
+}
+
+// A chain can be continued by one that starts at its last header, unless their links conflict.
+proof fn chains_join(a: [Header], b: [Header]) {
+  require is_chain(a), is_chain(b), a[a.size - 1] == b[0], verifier.links_agree(a + b[1..])
+  claim is_chain(a + b[1..])
+}
