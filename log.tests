@@ -66,7 +66,12 @@ test "every pair of entries has a short proof that passes the check" {
 }
 
 test "a proof stays the same as the log grows" {
-  expect log_of(14).build_proof(3, 13) == log_of(40).build_proof(3, 13)
+  later = each(0..34)
+  young = log_of(later + 1)
+  grown = log_of(each(40, 65))
+  for earlier in 0..=later {
+    expect young.build_proof(earlier, later) == grown.build_proof(earlier, later)
+  }
 }
 
 test "no proof is built backward, or for an entry that isn't there" {
@@ -77,3 +82,6 @@ test "no proof is built backward, or for an entry that isn't there" {
   expect log.build_proof(0, Int.min_value()) fails :no_such_entry(_)
   expect SkipLog.new().build_proof(0, 0) fails :no_such_entry(0)
 }
+
+expect "{NoProof.no_such_entry(5)}" == "the log has no entry 5"
+expect "{NoProof.out_of_order(3, 2)}" == "entry 3 comes after entry 2"

@@ -115,3 +115,13 @@ test "the highest positions can be checked" {
 
   expect Proof { headers: [header] }.verify(position, header.hash()).has_payload("any")
 }
+
+test "each rejection says what's wrong, and where" {
+  expect "{Rejection.empty}" == "the proof has no headers"
+  expect "{Rejection.wrong_end(4)}" == "the proof ends at entry 4, and not at the one asked about"
+  expect "{Rejection.untrusted_start}" == "the proof's first header doesn't have the trusted hash"
+  expect "{Rejection.malformed_header(7)}" == "the header of entry 7 lists the wrong links"
+  expect "{Rejection.unlisted_hop(8, 3)}" == "entry 8 doesn't link to entry 3"
+  expect "{Rejection.hash_mismatch(4)}" == "the header of entry 4 doesn't match the link to it"
+  expect "{Rejection.conflicting_links(4)}" == "links to entry 4 carry different hashes"
+}
