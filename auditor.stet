@@ -82,9 +82,11 @@ fn shortened(chain: [Header]) -> List<Header> {
     invariant 1 <= kept.size <= 64 and kept[0] == chain[0]
     invariant every found in kept { chain.has(found) }
     invariant every at in 1..kept.size { is_hop(kept[at - 1], kept[at]) }
-    invariant takes_longest_links(kept)
-    invariant if takes_longest_links(chain) { kept == chain[..done + 1] }
+
+    // The chain hasn't got past the last kept header's longest link.
     invariant is_under(kept[kept.size - 1].position, chain[done].position)
+
+    // Each kept header has more links than the one before it, and none has more than 63.
     invariant kept[kept.size - 1].position == 0
       or links.count(kept[kept.size - 1].position) >= kept.size
 

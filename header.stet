@@ -43,9 +43,7 @@ pub fn hash_payload(payload: [u8]) -> Hash {
   claim is_payload_hash(result, payload)
 
   var hasher = sha256.Sha256.new()
-  spec fresh = hasher
   hasher.add([payload_tag])
-  proof hasher.add_appends_input(fresh, [], [payload_tag])
   proof hasher.digest_after_matches_spec([payload_tag], payload)
   Hash { bytes: hasher.digest_with(payload) }
 }

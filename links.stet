@@ -39,6 +39,8 @@ pub fn longest_toward(from: Position, goal: Position) -> Level {
   spec next = target(from, level)
   prove (next - goal).bit_width() <= width by bits
   prove next.trailing_zeros() >= level by { cases level }
+
+  // The hop either gains a trailing zero bit, or takes the top bit off the distance.
   prove if level == zeros { next.trailing_zeros() > zeros } by bits
   prove if level == width - 1 { (next - goal).bit_width() < width } by bits
   level

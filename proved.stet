@@ -69,7 +69,6 @@ pub proof fn checked_results_are_true(
 
   if is_valid(chain.headers, earlier, trusted) {
     no_entry_can_be_forged(log, chain.headers, earlier, later)
-    prove log.header(earlier) == chain.headers[chain.headers.size - 1]
   }
 }
 
@@ -106,27 +105,29 @@ pub fn no_entry_can_be_swapped(
   claim if never_collide(seen, seen) { result }
 
   first = start.verify(before, position) catch _ { return true }
-  spec is_sound = never_collide(seen, seen)
+
+  // Only a final proof that could pass matters, and only if nothing collides.
+  spec can_pass = never_collide(seen, seen)
     and is_chain(after.headers)
     and after.headers[after.headers.size - 1].position == position
 
-  prove if is_sound { position <= start.latest.position } by {
-    hash_fixes_header(before.headers[0], start.history.headers[0], start.latest.hash)
+  prove if can_pass { position <= start.latest.position } by {
     descends(before.headers, 0, before.headers.size - 1)
   }
 
   var follower = copy start
   for offer in offers {
-    invariant follower.latest.position >= start.latest.position
     invariant is_among(follower.history.headers, seen)
-    invariant if is_sound and touches(after.headers, follower.history.headers) {
+
+    // If the final proof shares a header with this history, it shares one with the first history.
+    invariant if can_pass and touches(after.headers, follower.history.headers) {
       touches(after.headers, start.history.headers)
     }
 
     spec was = follower
     follower.advance(offer.growth, offer.new_hash) catch _ { continue }
     prove is_among(offer.growth.headers, seen)
-    prove if is_sound and touches(after.headers, follower.history.headers) {
+    prove if can_pass and touches(after.headers, follower.history.headers) {
       touches(after.headers, was.history.headers)
     } by {
       touches_older_history(after.headers, was, offer.growth.headers, follower, seen)
@@ -138,6 +139,8 @@ pub fn no_entry_can_be_swapped(
     before.headers[before.headers.size - 1] == after.headers[after.headers.size - 1]
   } by {
     hash_fixes_header(after.headers[0], follower.history.headers[0], follower.latest.hash)
+
+    // Both start with the header of the follower's latest entry.
     prove touches(after.headers, follower.history.headers)
     history_fixes_each_entry(start, before.headers, after.headers, position, seen)
   }
@@ -167,9 +170,7 @@ pub fn honest_growth_is_accepted(log: SkipLog, edit follower: Auditor, newer: Li
   spec history = follower.history.headers
   spec joined = growth.headers + history[1..]
   prove growth.headers[growth.headers.size - 1] == history[0]
-  prove log.has_all(joined)
   proof own_links_agree(log, joined)
-  proof chains_join(growth.headers, history)
   prove is_valid(joined, 0, newer.hash)
   follower.advance(growth, newer.hash)
 }

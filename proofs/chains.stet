@@ -23,10 +23,7 @@ proof fn is_genuine(log: SkipLog, chain: [Header], earlier: Int, later: Int, at:
   claim log.header(chain[at].position) == chain[at]
   claim at > 0 or chain[at].position == later
 
-  if at > 0 {
-    is_genuine(log, chain, earlier, later, at - 1)
-    prove verifier.is_hop(chain[at - 1], chain[at])
-  }
+  if at > 0 { is_genuine(log, chain, earlier, later, at - 1) }
 
   position = if at == 0 { later } else { chain[at].position }
   prove log.hash(position) is some(hash) and chain[at].has_hash(hash)
@@ -44,10 +41,7 @@ proof fn end_alike(a: [Header], b: [Header], i: Int, j: Int) {
   claim a[a.size - 1] == b[b.size - 1]
 
   descends(a, i, a.size - 1)
-  descends(b, j, b.size - 1)
   if i + 1 < a.size and j + 1 < b.size {
-    descends(a, i + 1, a.size - 1)
-    descends(b, j + 1, b.size - 1)
     if a[i + 1].position <= b[j + 1].position {
       meets(a, b, i, j)
       end_alike(a, b, i + 1, arrival(b, j + 1, a[i + 1].position))
@@ -67,8 +61,6 @@ proof fn meets(a: [Header], b: [Header], i: Int, j: Int) {
   claim b[arrival(b, j + 1, a[i + 1].position)] == a[i + 1]
 
   goal = a[i + 1].position
-  hop_is_a_link(a[i], a[i + 1])
-  hop_is_a_link(b[j], b[j + 1])
   arrives(b, j + 1, a[i].position, goal)
   at = arrival(b, j + 1, goal)
   prove every link in b[j].links {
@@ -148,7 +140,6 @@ proof fn touches_older_history(
   claim touches(chain, history)
 
   hash_fixes_header(growth[growth.size - 1], history[0], was.latest.hash)
-  prove joined[growth.size - 1..] == history
   prove is_among(joined, seen)
   prove never_collide(chain, joined)
   prove touches(chain, joined)
@@ -170,11 +161,8 @@ proof fn touches_tail(a: [Header], b: [Header], i: Int, j: Int, tail: Int) {
   decreases b.size - j
   claim touches(a, b[tail..])
 
-  if j >= tail {
-    prove a[i] == b[tail..][j - tail]
-  } else {
+  if j < tail {
     descends(b, j, tail)
-    descends(b, j + 1, tail)
     if a[i + 1].position <= b[j + 1].position {
       meets(a, b, i, j)
       touches_tail(a, b, i + 1, arrival(b, j + 1, a[i + 1].position), tail)
@@ -231,7 +219,6 @@ proof fn visits_history(history: [Header], chain: [Header], i: Int, j: Int, goal
   claim chain.has(history[goal])
 
   if i < goal {
-    descends(history, i, goal)
     descends(history, i + 1, goal)
     hop_is_a_link(chain[j], chain[j + 1])
     meets(history, chain, i, j)
@@ -243,14 +230,4 @@ proof fn visits_history(history: [Header], chain: [Header], i: Int, j: Int, goal
 proof fn own_links_agree(log: SkipLog, headers: [Header]) {
   require log.has_all(headers)
   claim verifier.links_agree(headers)
-
-  prove every found in headers {
-    every link in found.links { log.hash(link.position) == link.hash }
-  }
-}
-
-// A chain can be continued by one that starts at its last header, unless their links conflict.
-proof fn chains_join(a: [Header], b: [Header]) {
-  require is_chain(a), is_chain(b), a[a.size - 1] == b[0], verifier.links_agree(a + b[1..])
-  claim is_chain(a + b[1..])
 }
