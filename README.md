@@ -62,6 +62,7 @@ A `Proof`, `Header` or `Link` can be sent as JSON, where a hash is 64 hex digits
 
 ## What's proved
 - Every entry has exactly the links described above, and each one finds its entry and carries that entry's hash.
+- Both hashes follow the format above.
 - Appending changes no earlier entry's payload, header or hash.
 - A proof is built exactly when i ≤ j and both are in the log. It has at most 2·⌈log2(j − i + 1)⌉ + 1 headers, and passes the check against j's hash.
 - The check succeeds exactly when the chain starts at the trusted hash and ends at i, every header lists the links that its position calls for, every hop uses a listed link whose hash matches, and no two links give one entry different hashes. The result names the two ends of that chain.

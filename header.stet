@@ -99,8 +99,9 @@ spec fn link_bytes(listed: [Link]) -> [u8] {
   link_bytes(listed[..listed.size - 1]) + field_bytes(last.position, last.hash)
 }
 
+// The format that README.md gives. It doesn't use `header_tag`, so a change to that is caught.
 pub spec fn hashed_bytes(header: Header) -> [u8] {
-  [header_tag] + field_bytes(header.position, header.payload_hash) + link_bytes(header.links)
+  [1] + field_bytes(header.position, header.payload_hash) + link_bytes(header.links)
 }
 
 // Different headers never give SHA-256 the same bytes.
