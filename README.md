@@ -70,12 +70,19 @@ A `Proof`, `Header` or `Link` can be sent as JSON, where a hash is 64 hex digits
 - Unless someone finds a SHA-256 collision, a proof that passes against one of a log's hashes has only that log's headers. And even if the operator made up every header, two proofs that pass against the same hash show the same header for entry i.
 - Against one of a log's hashes, and barring a collision, `checked.earlier()` has entry i's real hash, and `has_payload` is true for its payload and no other. `auditor.verify` is the same check, against `auditor.latest`.
 - An Auditor's history is always a chain from `latest` back to entry 0 that passes the check. It takes the longest link at each hop, and has at most 64 headers. Resuming from it gives the same Auditor.
-- An Auditor can start at any entry of an honest log, and then accepts that log's proof for any later entry, every time.
-- An Auditor advances exactly when the new chain leads to its latest entry and, joined to the history that it kept, passes the check. A refusal changes nothing.
+- An Auditor can start at any entry of an honest log, and then accepts that log's proof from `latest` to any later entry, every time.
+- An Auditor advances exactly when the new chain leads to its latest entry and, joined to the history that it kept, passes the check. It never moves backward, and a refusal changes nothing.
 - Barring a collision, nobody can swap an entry under an Auditor. If `auditor.verify` shows entry i, then after any number of calls to `advance`, accepted or refused, it never shows another hash or payload hash for i. That holds even if the operator made up every header.
 - None of the calls in the table can panic or loop forever, whatever it's given.
 
-The compiler stops an importer from building, editing or decoding a `Checked` or an `Auditor`, and test/misuse.sh tests that it does.
+## Where the proofs stop
+- They take Stet's own SHA-256 and `idmap` as correct, and don't cover running out of memory.
+- They start from a hash that you trust, and can't tell where it came from. An operator could give two auditors the hashes of two different logs, so auditors should compare theirs.
+- Against a cheating operator, they cover the proofs that are checked against one hash, or by one Auditor. They don't extend to a hash that a check returned, as explained above.
+- An Auditor that accepts a hash hasn't seen the whole log. The operator may be hiding a bad link, or be unable to prove some entry. It just can't show that Auditor two versions of one.
 
 ## What's only tested
-- The JSON and hex forms, and which reason a failure gives. The hash format is compared with values from Python's hashlib.
+- That an importer can't build, edit or decode a `Checked` or an `Auditor`. The compiler enforces that, and test/misuse.sh expects it to refuse each attempt.
+- That a proof between two entries stays the same as the log grows.
+- The JSON and hex forms, and which reason and message a failure gives.
+- The hashes are also compared with values from Python's hashlib, and test/large.sh runs a million entries. The times and memory above were measured by hand.
