@@ -1,6 +1,7 @@
 #!/bin/sh
-# Shows that a program can add the package and still say `must terminate` or `must not panic`.
-# The package's own `must` lines don't show that. They may use its claims, and an importer's can't.
+# Shows that any program which adds the package can say `must terminate`, and that one which only
+# audits can say `must not panic`. The package's own `must` lines don't show that, since they may
+# use its claims, and an importer's can't.
 set -eu
 folder=$(mktemp -d)
 trap 'rm -rf "$folder"' EXIT
@@ -24,24 +25,51 @@ expect_releasable() {
   fi
 }
 
-expect_releasable "an operator that must terminate" <<'END'
-must terminate
+# This makes every call that an auditor has, on input that could be anything.
+cat >src/audit.stet <<'END'
+import json
+import audit/skiplog { Auditor, Hash, Proof }
 
-import audit/skiplog { SkipLog }
+pub fn audit(sent: Str, published: Str, position: Int) -> Bool {
+  chain = json.decode<Proof>(sent)
+  trusted = Hash.read(published) else return false
+  if chain.headers.any(header => not header.is_well_formed() or header.hash() == trusted) {
+    return false
+  }
 
-fn main() {
-  var log = SkipLog.new()
-  _ = log.append("entry 0")
-  _ = log.build_proof(0, 0)
+  var auditor = Auditor.new(chain, trusted)
+  auditor.advance(chain, trusted) catch reason { Console.print("{reason}") }
+  checked = chain.verify(position, trusted)
+  Console.print("{json.encode(auditor.history)} {checked.payload_hash()}")
+  auditor.verify(chain, position).earlier() == checked.later() and checked.has_payload(sent)
 }
 END
 
 expect_releasable "an auditor that must not panic" <<'END'
 must not panic
 
-import audit/skiplog { Hash, Proof }
+import ./audit
 
-fn main() { _ = Proof { headers: [] }.verify(0, Hash { bytes: [0; 32] }) }
+fn main() {
+  [sent, published, position] = Env.args() else { return }
+  _ = audit.audit(sent.text(), published.text(), position.to_int() else return)
+}
+END
+
+expect_releasable "a program that must terminate" <<'END'
+must terminate
+
+import json
+import audit/skiplog { SkipLog }
+import ./audit
+
+fn main() {
+  var log = SkipLog.new()
+  newest = log.append("entry 0")
+  if log.payload(0) is none or log.hash(0) is none or log.header(0) is none { return }
+  chain = log.build_proof(0, log.size() - 1) catch reason { return Console.print("{reason}") }
+  _ = audit.audit(json.encode(chain), "{newest.hash}", 0)
+}
 END
 
 exit $status
