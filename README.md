@@ -52,6 +52,8 @@ demo/main.stet is a longer example. `stet build demo/main.stet -o tmp/demo` buil
 
 The log is kept in memory, and a million short entries take under 200 MB. Appending the same payloads again rebuilds it with the same hashes. In an optimized build those million appends take under a second. A development build gets slow beyond some 30,000 entries, because there Stet's `idmap` checks itself on every append.
 
+A program that imports the package can say `must terminate`, and one that only checks proofs or runs an Auditor can say `must not panic`. Stet refuses that line in a program that calls a SkipLog's `append`, `header` or `build_proof`, because it doesn't use the package's proofs there. Write `claim never panics` in the calling function instead, and Stet can prove that.
+
 ## Hashes
 Both are SHA-256. A position is 8 bytes, big-endian, and links go from the nearest to the farthest.
 
@@ -83,6 +85,7 @@ A `Proof`, `Header` or `Link` can be sent as JSON, where a hash is 64 hex digits
 
 ## What's only tested
 - That an importer can't build, edit or decode a `Checked` or an `Auditor`. The compiler enforces that, and test/misuse.sh expects it to refuse each attempt.
+- That an importer can say `must terminate` and `must not panic`, as described above. slow/strict.sh tries both. It takes over a minute, so run it by hand after a change.
 - That a proof between two entries stays the same as the log grows.
 - The JSON and hex forms, and which reason and message a failure gives.
 - The hashes are also compared with values from Python's hashlib, and test/large.sh runs a million entries. The times and memory above were measured by hand.

@@ -14,7 +14,7 @@ pub type Auditor {
   pub readonly latest: Link,
   // The shortest proof from entry 0 to `latest`. To resume later, save both and call `new`.
   pub readonly history: Proof,
-}
+} where history.headers.size > 0
   claim is_valid(@history.headers, 0, @latest.hash)
     and @history.headers[0].position == @latest.position
   claim takes_longest_links(@history.headers) and @history.headers.size <= 64
@@ -71,6 +71,10 @@ pub fn Auditor.verify(self, chain: Proof, earlier: Int) -> Checked fails Rejecti
 // Keeps the headers that are reached by always taking the longest link. Links never cross, so every
 // chain that ends at 0 has them all.
 fn shortened(chain: [Header]) -> List<Header> {
+  // The sizes are stated separately, since only short clauses remove guards in an importer's build.
+  require chain.size > 0
+  claim result.size > 0
+
   proved require is_chain(chain) and chain[chain.size - 1].position == 0
   claim is_chain(result) and result[0] == chain[0] and result[result.size - 1].position == 0
   claim takes_longest_links(result) and result.size <= 64

@@ -131,7 +131,7 @@ pub fn SkipLog.build_proof(self, earlier: Int, later: Int) -> Proof fails NoProo
     invariant every at in 1..headers.size { verifier.is_hop(headers[at - 1], headers[at]) }
 
     level = links.longest_toward(position, earlier)
-    position = @entries.position_of(@entries.values[position].back_links[level])
+    position = links.target(position, level)
     next = @header_at(position)
     prove headers[headers.size - 1].links[level]
       == Link { position, hash: @entries.values[position].hash }

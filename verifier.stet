@@ -83,6 +83,9 @@ pub fn Proof.verify(self, earlier: Int, trusted: Hash) -> Checked fails Rejectio
       and earlier <= result.later().position
   }
 
+  // This follows from the above, but only a short claim can remove a caller's guard.
+  claim if succeeds { @headers.size > 0 }
+
   first = @headers.first() else fail :empty
   last = @headers[@headers.size - 1]
   if first.hash() != trusted { fail :untrusted_start }

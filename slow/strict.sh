@@ -3,22 +3,21 @@
 # audits can say `must not panic`. The package's own `must` lines don't show that, since they may
 # use its claims, and an importer's can't.
 set -eu
+cd "$(dirname "$0")/.."
+package=$PWD
 folder=$(mktemp -d)
 trap 'rm -rf "$folder"' EXIT
 status=0
 
-# The package is added from a copy, since the other scripts are changing tmp/ meanwhile.
-mkdir "$folder/skiplog"
-cp -R ./*.stet proofs "$folder/skiplog"
 cd "$folder"
 stet new importer tool empty >/dev/null
 cd importer
-stet add ../skiplog audit/skiplog >/dev/null
+stet add "$package" audit/skiplog
 
 # Takes what the program on standard input stands for.
 expect_releasable() {
   cat >src/main.stet
-  if ! stet prove >../report 2>&1; then
+  if ! stet prove --thorough >../report 2>&1; then
     echo "$1 can't be released:"
     cat ../report
     status=1
@@ -64,6 +63,9 @@ import audit/skiplog { SkipLog }
 import ./audit
 
 fn main() {
+  // With a SkipLog, README.md says to write this in place of `must not panic`.
+  claim never panics
+
   var log = SkipLog.new()
   newest = log.append("entry 0")
   if log.payload(0) is none or log.hash(0) is none or log.header(0) is none { return }
