@@ -165,6 +165,14 @@ fn all_chains(entries: [List<Header>], top: Header, lowest: Int) -> List<Proof> 
   chains
 }
 
+// Every link in an accepted chain has to agree with all that the auditor has seen, even if no chain
+// follows it, and the header that it contradicts has long since left the history.
+fn expect_links_agree(accepted: Proof, edit shown: Map<Position, Link>) {
+  for link in accepted.headers.flat_map(found => found.links) {
+    expect shown.get_or_insert(link.position, link) == link
+  }
+}
+
 test "however an operator tangles two logs, an auditor sees one version of each entry" (seed: u64) {
   var rng = random.new(seed), shown = Map<Position, Link>()
   entries = tangled_log(13, edit rng)
@@ -176,6 +184,7 @@ test "however an operator tangles two logs, an auditor sees one version of each 
       for growth in all_chains(entries, offered, auditor.latest.position) {
         auditor.advance(growth, offered.hash()) catch _ { continue }
         expect auditor.latest == Link { position, hash: offered.hash() }
+        expect_links_agree(growth, edit shown)
       }
     }
 
@@ -183,6 +192,7 @@ test "however an operator tangles two logs, an auditor sees one version of each 
       earlier = chain.headers[chain.headers.size - 1].position
       checked = auditor.verify(chain, earlier) catch _ { continue }
       expect shown.get_or_insert(earlier, checked.earlier()) == checked.earlier()
+      expect_links_agree(chain, edit shown)
     }
   }
 }
