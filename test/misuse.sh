@@ -38,12 +38,16 @@ pub fn decode(text: Str) -> Proof { json.decode<Proof>(text) }
 data Saved { value: Proof }
 Saved is json.Json, bytes.Bytes
 pub port Source { get() -> Proof }
+pub port Editor { change(edit chain: Proof) }
+pub fn lend(edit chain: Proof) { Editor.change(edit chain) }
 pub fn look(auditor: Auditor) -> Link { auditor.verify(auditor.history, 0).earlier() }'
 
 expect_error private-field 'pub fn f() -> Checked { Checked {} }'
 expect_error private-field 'pub fn f(real: Checked) -> Checked { Checked { ..real } }'
 expect_error private-field 'pub fn f(edit a: Checked, b: Checked) { a.findings = b.findings }'
 expect_error not-yours 'pub port Source { get() -> Checked }'
+expect_error not-yours 'pub port Editor { change(edit checked: Checked) }
+pub fn f(edit checked: Checked) { Editor.change(edit checked) }'
 
 expect_error private-field 'pub fn f(latest: Link, history: Proof) -> Auditor { Auditor { latest, history } }'
 expect_error private-field 'pub fn f(real: Auditor, latest: Link) -> Auditor { Auditor { ..real, latest } }'
