@@ -50,7 +50,11 @@ demo/main.stet is a longer example. `stet build demo/main.stet -o tmp/demo` buil
 
 **Check every proof against the hash that you trust, and not against one that a check returned.** If the operator cheats, the hash in `checked.earlier()` can vouch for another past. Say that entry 8's long link names a forged entry 4. The chain 8, 4 shows the forgery. The chain 8, 7 passes too, and against the hash of 7 that it returns, the chain 7, 6, 4 shows the real entry. Against the hash of 8, the whole chain 8, 7, 6, 4 is refused.
 
-The log is kept in memory, and a million short entries take under 200 MB. Appending the same payloads again rebuilds it with the same hashes. In an optimized build those million appends take under a second. A development build gets slow beyond some 30,000 entries, because there Stet's `idmap` checks itself on every append.
+**A `Checked` says only that some check passed.** If one is handed to you, compare `later().hash` with the hash that you trust, and `earlier().position` with the entry that you asked about.
+
+**A proof doesn't keep payloads secret.** Their hashes aren't salted, so whoever has a proof can test a guess at any entry in it. Put random bytes in a payload that mustn't be guessed.
+
+The log is kept in memory, and a million short entries take under 200 MB. Appending the same payloads again rebuilds it with the same hashes. In an optimized build those million appends take under a second. In a development build, such as `stet run` makes, Stet's `idmap` checks itself on every append. There 40,000 entries take a second, and twice as many take four times as long.
 
 A program that imports the package can say `must terminate`, and one that only checks proofs or runs an Auditor can say `must not panic`. Stet refuses that line in a program that calls a SkipLog's `append`, `header` or `build_proof`, because it doesn't use the package's proofs there. Write `claim never panics` in the calling function instead, and Stet can prove that.
 
@@ -86,6 +90,7 @@ A `Proof`, `Header` or `Link` can be sent as JSON, where a hash is 64 hex digits
 ## What's only tested
 - That an importer can't build, edit or decode a `Checked` or an `Auditor`. The compiler enforces that, and test/misuse.sh expects it to refuse each attempt.
 - That an importer can say `must terminate` and `must not panic`, as described above. slow/strict.sh tries both. It takes over a minute, so run it by hand after a change.
+- That an Auditor never accepts a link that contradicts one that it accepted earlier. The proofs cover the entries that it shows.
 - That a proof between two entries stays the same as the log grows.
 - The JSON and hex forms, and which reason and message a failure gives.
 - The hashes are also compared with values from Python's hashlib, and test/large.sh runs a million entries. The times and memory above were measured by hand.
