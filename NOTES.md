@@ -1,20 +1,29 @@
 # Notes
 
 ## Open questions about the spec
-- **Is there a proof from an entry to itself?** SPEC.md covers i < j and i > j, but not i = j. We build one, of a single header, and it passes the check. It shows what the trusted entry holds, and lets an auditor refresh when the log hasn't grown. So a checked proof means "at or before", and a caller who needs "strictly before" compares the two positions.
-- **What is a link that an auditor "can't vouch for"?** We take it to be a link that its header doesn't list, or one that gives an entry another hash than the rest of the proof does, even if the chain doesn't follow it. For an auditor who follows a growing log, it's also one that contradicts what they accepted earlier.
-- **Does "precedes" have to carry over from one proof to another?** We take it that it doesn't. If the operator cheats, "7 precedes 8" and "4 precedes 7" can both pass, while 8's long link names another entry 4. To catch that, a proof would have to include the earlier entry's chain back to 0, which can be longer than SPEC.md allows. An Auditor catches it if it accepted 7 before 8.
-- **Does the limit on a proof's length bind the check too?** We take it to bind only `build_proof`. The check accepts any chain of listed links, in time that's proportional to its length, so a caller has to limit the size of what it reads.
+None.
 
 ## Rules that must always hold
 1. Entry n links back to exactly n − 2^k, for each k from zero up to the number of trailing zero bits in n, and each link carries the hash of the entry that it names.
 2. Appending never changes an earlier entry or its hash.
 3. For any two entries i ≤ j, I get a proof that passes the check against j's hash, of at most 2·⌈log2(j − i + 1)⌉ + 1 headers. I get none when i > j.
 4. A check succeeds only if every hop uses a link that its header lists and every recomputed hash matches. Nobody can convince me of an entry that isn't in the log whose hash I trust.
-5. A checked result comes only from a check that succeeded.
+5. A checked result, of a proof or an excerpt, comes only from a check that succeeded.
 6. As I follow a growing log, nobody can swap an entry that I could already check for another one.
+7. An excerpt that passes against a log's hash shows me exactly that log's entries a to b, in order, each with its true payload or marked as withheld.
+8. Even if the operator cheats, excerpts and proofs never show me two versions of one entry, against one hash or under one Auditor.
+9. Every excerpt that an honest log builds passes, whatever is withheld.
 
 ## Other rules
 - A payload can be any bytes, including none, and equal payloads make separate entries.
-- A proof between two entries stays the same as the log grows.
+- A proof or an excerpt stays the same as the log grows.
 - An Auditor never moves backward.
+- There's a proof from an entry to itself, of a single header. So a checked proof means "at or before", and a caller who needs "strictly before" compares the two positions.
+- A link that an auditor "can't vouch for" is one that its header doesn't list, or one that gives an entry another hash than the rest of the proof or excerpt does, even if the chain doesn't follow it, and even if that entry is before the excerpt's stretch. For an Auditor, it's also one that contradicts what it accepted earlier.
+- "Precedes" doesn't carry over from one proof to another. If the operator cheats, "7 precedes 8" and "4 precedes 7" can both pass, while 8's long link names another entry 4. An Auditor catches that if it accepted 7 before 8.
+- The limit on a proof's length binds only building. The check accepts any chain of listed links, in a proof or an excerpt, in time that's proportional to its length. So a caller has to limit the size of what it reads.
+- An excerpt of a to b against j is built exactly when a ≤ b ≤ j and all are in the log. Besides each payload, or its hash if it's withheld, it carries a proof from b to j and at most 64 hashes. Building and checking it take time in proportion to its size.
+- Positions to withhold may come in any order. Repeats, and positions outside the stretch, are ignored.
+- An excerpt passes only as the very stretch that was asked for, and not as a part of a wider one.
+- An Auditor catches up only by an excerpt that runs from its latest entry to the newly trusted one, and gets the entries after the old latest. A refusal changes nothing.
+- Appends may be slow in a development build.
