@@ -46,6 +46,26 @@ pub fn longest_toward(from: Position, goal: Position) -> Level {
   level
 }
 
+// Returns the positions before `first` that the entries from `first` to `last` link to, nearest
+// first. Links never cross, so they're all on the way back from `first - 1` by longest links.
+pub fn targets_before(first: Position, last: Position) -> List<Position> {
+  if first == 0 { return [] }
+
+  var position: Position = first - 1
+  var found: List<Position> = [position]
+  while position > 0 {
+    decreases position
+
+    // The first entry whose links jump over this one is as far ahead as its own links reach back.
+    reach = 1 << position.trailing_zeros()
+    if reach > last - position { break }
+    position -= reach
+    found.push(position)
+  }
+
+  found
+}
+
 // At most this many hops lead from `from` back to `goal`. Each hop either gains a trailing zero
 // bit, until the position has as many as the distance has bits, or takes the top bit off the
 // distance.
