@@ -12,6 +12,24 @@ pub fn log_of(size: Size, forged_at: Int? = none) -> SkipLog {
   log
 }
 
+// Returns a log of "e0", "e1" and so on.
+pub fn short_log(size: Size = 13) -> SkipLog {
+  var log = SkipLog.new()
+  for position in 0..size { _ = log.append("e{position}") }
+  log
+}
+
+// Returns a log whose payloads include an empty one, one that isn't text, and a secret.
+pub fn mixed_log() -> SkipLog {
+  var log = SkipLog.new()
+  _ = log.append("a")
+  _ = log.append("")
+  _ = log.append([0xFF, 0x00])
+  _ = log.append("secret")
+  _ = log.append("b")
+  log
+}
+
 pub fn header_at(log: SkipLog, position: Int) -> Header {
   log.header(position) else panic("the test asked for an entry that isn't there")
 }

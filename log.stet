@@ -1,6 +1,7 @@
 // The log itself, which its operator keeps in memory.
 
 import idmap { Id, IdMap }
+import ./excerpt { Content, Excerpt }
 import ./header { Hash, Header, Link, hash_payload }
 import ./links { Position }
 import ./verifier { Proof }
@@ -18,7 +19,7 @@ pub type SkipLog { entries: IdMap<Entry> }
   }
   claim every entry in @entries.values { entry.payload_hash == hash_payload(entry.payload) }
 
-// Why no proof was built.
+// Why no proof or excerpt was built.
 pub type NoProof = no_such_entry(position: Int) | out_of_order(earlier: Int, later: Int)
 
 pub NoProof is Shown {
@@ -139,6 +140,33 @@ pub fn SkipLog.build_proof(self, earlier: Int, later: Int) -> Proof fails NoProo
   }
 
   Proof { headers }
+}
+
+// Returns the entries from `first` to `last`, both included, for an auditor who trusts the hash of
+// entry `later`. Those at the positions in `withhold` carry only the hash of their payload.
+pub fn SkipLog.build_excerpt(
+  self,
+  first: Int,
+  last: Int,
+  later: Int,
+  withhold: [Int] = [],
+) -> Excerpt fails NoProof {
+  if not 0 <= first < @size() { fail :no_such_entry(first) }
+  chain = @build_proof(last, later)
+  if first > last { fail :out_of_order(first, last) }
+
+  hidden = Set.of(withhold)
+  Excerpt {
+    chain,
+    earlier_hashes: links.targets_before(first, last).map(target => @entries.values[target].hash),
+    contents: List.filled_by(last - first + 1, at => {
+      @entries.values[first + at].content(hidden.has(first + at))
+    }),
+  }
+}
+
+fn Entry.content(self, is_withheld: Bool) -> Content {
+  if is_withheld { :withheld(@payload_hash) } else { :payload(@payload) }
 }
 
 fn SkipLog.header_at(self, position: Position) -> Header {

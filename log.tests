@@ -1,4 +1,4 @@
-import ./helpers { hash_at, log_of }
+import ./helpers { hash_at, log_of, mixed_log, short_log }
 
 test "an empty log has no entries" {
   log = SkipLog.new()
@@ -85,3 +85,31 @@ test "no proof is built backward, or for an entry that isn't there" {
 
 expect "{NoProof.no_such_entry(5)}" == "the log has no entry 5"
 expect "{NoProof.out_of_order(3, 2)}" == "entry 3 comes after entry 2"
+
+test "an excerpt has a proof, the earlier hashes that it needs, and its payloads" {
+  log = short_log()
+  expect log.build_excerpt(7, 8, 12) == Excerpt {
+    chain: log.build_proof(8, 12),
+    earlier_hashes: [hash_at(log, 6), hash_at(log, 4), hash_at(log, 0)],
+    contents: [:payload(copy "e7".bytes), :payload(copy "e8".bytes)],
+  }
+}
+
+test "repeats, and positions outside the stretch, withhold nothing more" {
+  log = mixed_log()
+  built = log.build_excerpt(1, 4, 4, withhold: [3, 40, 3, 0, Int.min_value(), Int.max_value()])
+  expect built == log.build_excerpt(1, 4, 4, withhold: [3])
+  expect built.contents
+    == [:payload([]), :payload([0xFF, 0x00]), :withheld(hash_payload("secret")), :payload(['b'])]
+}
+
+test "no excerpt is built backward, or with an entry that isn't there" {
+  log = short_log()
+  expect log.build_excerpt(6, 5, 12) fails :out_of_order(6, 5)
+  expect log.build_excerpt(5, 9, 8) fails :out_of_order(9, 8)
+  expect log.build_excerpt(5, 9, 13) fails :no_such_entry(13)
+  expect log.build_excerpt(5, 13, 12) fails :no_such_entry(13)
+  expect log.build_excerpt(-1, 3, 12) fails :no_such_entry(-1)
+  expect log.build_excerpt(0, Int.max_value(), Int.min_value()) fails :no_such_entry(_)
+  expect SkipLog.new().build_excerpt(0, 0, 0) fails :no_such_entry(0)
+}

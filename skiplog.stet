@@ -8,6 +8,7 @@ must not panic
 must terminate
 
 import ./auditor
+import ./excerpt
 import ./header
 import ./links
 import ./log
@@ -26,4 +27,6 @@ pub type NoProof = log.NoProof
 pub type Proof = verifier.Proof
 pub type Checked = verifier.Checked
 pub type Rejection = verifier.Rejection
+pub type Excerpt = excerpt.Excerpt
+pub type Content = excerpt.Content
 pub type Auditor = auditor.Auditor

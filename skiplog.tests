@@ -1,5 +1,5 @@
 import json
-import ./helpers { hash_at, log_of }
+import ./helpers { hash_at, log_of, mixed_log, short_log }
 
 const hash_0 = "ea298b1af4905050d4ba19cb7efb44db83f56b9a78c20303f08cac4c88792a5a"
 
@@ -36,4 +36,32 @@ test "a negative position or a short hash isn't read" {
     path: "headers[0].links[0].hash",
     ..,
   }
+}
+
+// This is all of the text, so the secret isn't there in any encoding.
+test "an excerpt is sent as JSON, with payloads in base64 and only the hash of a withheld one" {
+  log = mixed_log()
+  expect json.encode(log.build_excerpt(1, 4, 4, withhold: [3, 40, 3, 0]))
+    == `{"chain":`
+      + json.encode(log.build_proof(4, 4))
+      + `,"earlier_hashes":["`
+      + "{hash_at(log, 0)}"
+      + `"],"contents":[{"payload":""},{"payload":"/wA="},{"withheld":"`
+      + "{header.hash_payload("secret")}"
+      + `"},{"payload":"Yg=="}]}`
+}
+
+test "any excerpt reads back from its JSON" (sent: Excerpt) {
+  expect json.decode<Excerpt>(json.encode(sent)) == sent
+}
+
+test "an entry that's both shown and withheld, or neither, isn't read" {
+  sent = json.encode(short_log().build_excerpt(5, 5, 12))
+  content = each(`{}`, `{"payload":null}`, `{"payload":"ZTU=","withheld":"` + hash_0 + `"}`)
+  expect json.decode<Excerpt>(sent.replace(`{"payload":"ZTU="}`, content)) fails json.Error { .. }
+}
+
+test "an excerpt's JSON stays the same as the log grows" {
+  expect json.encode(short_log(13).build_excerpt(5, 9, 12))
+    == json.encode(short_log(113).build_excerpt(5, 9, 12))
 }
