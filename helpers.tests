@@ -1,3 +1,4 @@
+import ./excerpt { CheckedExcerpt }
 import ./header { Hash, Header }
 import ./log { SkipLog }
 import ./verifier { Proof }
@@ -39,4 +40,9 @@ pub fn hash_at(log: SkipLog, position: Int) -> Hash { header_at(log, position).h
 // Returns the headers at these positions as a proof, whether or not they make a chain.
 pub fn chain_of(log: SkipLog, positions: [Int]) -> Proof {
   Proof { headers: positions.map(position => header_at(log, position)) }
+}
+
+// Returns the payloads as text, with "?" for each one that's withheld.
+pub fn texts(checked: CheckedExcerpt) -> List<Text> {
+  checked.entries.map(entry => entry.payload.map(bytes => bytes.utf8_lossy()) else "?")
 }

@@ -29,4 +29,7 @@ pub type Checked = verifier.Checked
 pub type Rejection = verifier.Rejection
 pub type Excerpt = excerpt.Excerpt
 pub type Content = excerpt.Content
+pub type CheckedExcerpt = excerpt.CheckedExcerpt
+pub type CheckedEntry = excerpt.CheckedEntry
+pub type BadExcerpt = excerpt.BadExcerpt
 pub type Auditor = auditor.Auditor
