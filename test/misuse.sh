@@ -1,6 +1,6 @@
 #!/bin/sh
-# Shows that a program which imports the package can't build, edit or decode a Checked or an
-# Auditor. Each misuse has to be refused with one particular error, so that a typo can't pass.
+# Shows that a program which imports the package can't build, edit or decode a checked result or
+# an Auditor. Each misuse has to be refused with one particular error, so that a typo can't pass.
 set -eu
 mkdir -p tmp
 folder=$(mktemp -d tmp/misuse.XXXXXX)
@@ -12,7 +12,7 @@ expect_error() {
   cat >"$folder/importer.stet" <<END
 import bytes
 import json
-import skiplog { Auditor, Checked, Link, Proof }
+import skiplog { Auditor, Checked, CheckedEntry, CheckedExcerpt, Excerpt, Link, Proof }
 
 $2
 END
@@ -40,7 +40,8 @@ Saved is json.Json, bytes.Bytes
 pub port Source { get() -> Proof }
 pub port Editor { change(edit chain: Proof) }
 pub fn lend(edit chain: Proof) { Editor.change(edit chain) }
-pub fn look(auditor: Auditor) -> Link { auditor.verify(auditor.history, 0).earlier() }'
+pub fn look(auditor: Auditor) -> Link { auditor.verify(auditor.history, 0).earlier() }
+pub fn entries_of(sent: Excerpt, later: Link) -> List<CheckedEntry> { sent.verify(0, 0, later.hash).entries }'
 
 expect_error private-field 'pub fn f() -> Checked { Checked {} }'
 expect_error private-field 'pub fn f(real: Checked) -> Checked { Checked { ..real } }'
@@ -49,12 +50,23 @@ expect_error not-yours 'pub port Source { get() -> Checked }'
 expect_error not-yours 'pub port Editor { change(edit checked: Checked) }
 pub fn f(edit checked: Checked) { Editor.change(edit checked) }'
 
+for type in CheckedExcerpt CheckedEntry; do
+  expect_error private-field "pub fn f(real: $type) -> $type { $type { ..real } }"
+  expect_error not-yours "pub port Source { get() -> $type }"
+  expect_error not-yours "pub port Editor { change(edit checked: $type) }
+pub fn f(edit checked: $type) { Editor.change(edit checked) }"
+done
+expect_error private-field 'pub fn f(later: Link) -> CheckedExcerpt { CheckedExcerpt { later, entries: [] } }'
+expect_error private-field 'pub fn f(edit checked: CheckedExcerpt, later: Link) { checked.later = later }'
+expect_error private-field 'pub fn f(edit checked: CheckedExcerpt) { checked.entries.truncate(1) }'
+expect_error private-field 'pub fn f(edit entry: CheckedEntry) { entry.payload = none }'
+
 expect_error private-field 'pub fn f(latest: Link, history: Proof) -> Auditor { Auditor { latest, history } }'
 expect_error private-field 'pub fn f(real: Auditor, latest: Link) -> Auditor { Auditor { ..real, latest } }'
 expect_error private-field 'pub fn f(edit auditor: Auditor, latest: Link) { auditor.latest = latest }'
 expect_error private-field 'pub fn f(edit auditor: Auditor) { auditor.history.headers.truncate(1) }'
 
-for type in Checked Auditor; do
+for type in Checked CheckedExcerpt CheckedEntry Auditor; do
   expect_error not-yours "pub fn $type.tamper(edit self) {}"
   expect_error unmet-trait "pub fn f(text: Str) -> $type { json.decode<$type>(text) }"
   expect_error unmet-trait "pub fn f(saved: [u8]) -> $type? { bytes.try_decode<$type>(saved) }"
