@@ -1,4 +1,4 @@
-import ./helpers { hash_at, log_of, mixed_log, short_log, texts }
+import ./helpers { excerpt_from, hash_at, log_of, mixed_log, short_log, texts, two_faced_headers }
 
 fn after_json(sent: Excerpt) -> Excerpt { json.decode<Excerpt>(json.encode(sent)) }
 
@@ -109,6 +109,115 @@ test "an excerpt needs a chain, an entry and just the earlier hashes that it lin
   earlier_hashes =
     each(sent.earlier_hashes.filter(hash => hash != log.hash(0)), sent.earlier_hashes + [trusted])
   expect Excerpt { ..sent, earlier_hashes }.verify(5, 9, trusted) fails :wrong_hash_count
+}
+
+test "a forged long link is caught wherever an excerpt has a true link to the same entry" {
+  headers = two_faced_headers(8, 2)
+  trusted = headers[12].hash()
+  expect Proof { headers: [headers[12], headers[8], headers[7]] }.verify(7, trusted)
+    .has_payload("e7")
+  expect texts(excerpt_from(headers, 9, 12, 12).verify(9, 12, trusted))
+    == ["e9", "e10", "e11", "e12"]
+  expect excerpt_from(headers, 3, 7, 12).verify(3, 7, trusted) fails :bad_chain(
+    :conflicting_links(4)
+  )
+
+  var sent = excerpt_from(headers, 5, 7, 12)
+  expect sent.verify(5, 7, trusted) fails :bad_chain(:conflicting_links(4))
+
+  // It doesn't help to send the forged entry's hash instead.
+  sent.earlier_hashes = [headers[8].links[2].hash]
+  expect sent.verify(5, 7, trusted) fails :altered
+}
+
+// Whether the operator's own headers give some entry two hashes. Nothing is rebuilt here.
+fn has_conflict(headers: [Header], stretch: [Header]) -> Bool {
+  listed = (headers + stretch).flat_map(header => header.links)
+  listed.any(a => listed.any(b => a.position == b.position and a.hash != b.hash))
+    or listed.any(link => (headers + stretch).any(header => {
+      header.position == link.position and header.hash() != link.hash
+    }))
+}
+
+test "with any one link forged, an excerpt is refused exactly when it contradicts itself" {
+  size = 18
+  bad_position = each(1..size)
+  for bad_level in 0..links.count(bad_position) {
+    headers = two_faced_headers(bad_position, bad_level, size)
+    trusted = headers[size - 1].hash()
+    for last in 0..size {
+      for first in 0..=last {
+        sent = excerpt_from(headers, first, last, size - 1)
+        if has_conflict(sent.chain.headers, headers[first..last + 1]) {
+          expect sent.verify(first, last, trusted) fails _
+        } else {
+          expect sent.verify(first, last, trusted).entries.map(entry => entry.hash)
+            == headers[first..last + 1].map(header => header.hash())
+        }
+      }
+    }
+  }
+}
+
+type Damage =
+  | content(u8, Content)
+  | swap_contents(u8, u8)
+  | earlier_hash(u8, Hash)
+  | swap_hashes(u8, u8)
+  | header(u8, Header)
+  | position(u8, Position)
+  | link(u8, Link)
+  | drop_header(u8)
+
+test "any change to an excerpt is caught" (damage: Damage) {
+  log = short_log(16)
+  honest = log.build_excerpt(7, 9, 15, withhold: [8])
+  var sent = copy honest
+  match damage {
+    :content(at, content) => sent.contents[at % 3] = content
+    :swap_contents(a, b) => sent.contents.swap(a % 3, b % 3)
+    :earlier_hash(at, hash) => sent.earlier_hashes[at % 3] = hash
+    :swap_hashes(a, b) => sent.earlier_hashes.swap(a % 3, b % 3)
+    :header(at, header) => sent.chain.headers[at % 5] = header
+    :position(at, position) => sent.chain.headers[at % 5].position = position
+    :link(at, link) => sent.chain.headers[at % 5].links[0] = link
+    :drop_header(at) => _ = sent.chain.headers.remove(at % 5)
+  }
+
+  if sent != honest { expect sent.verify(7, 9, hash_at(log, 15)) fails _ }
+}
+
+test "a made-up excerpt is refused" (sent: Excerpt, first: Int, last: Int) {
+  trusted = hash_at(short_log(), 12)
+  expect sent.verify(first, last, trusted) fails _
+
+  // Asking for just the stretch that it claims to be gets further into the check.
+  end = sent.chain.headers.last() else return
+  expect sent.verify(end.position - max(sent.contents.size - 1, 0), end.position, trusted) fails _
+}
+
+test "an excerpt at the highest position can be checked" {
+  last = Int.max_value()
+  filler = hash_payload("any")
+  before = Header {
+    position: last - 1,
+    payload_hash: filler,
+    links: [Link { position: last - 2, hash: filler }, Link { position: last - 3, hash: filler }],
+  }
+
+  end = Header {
+    position: last,
+    payload_hash: filler,
+    links: [Link { position: last - 1, hash: before.hash() }],
+  }
+
+  sent = Excerpt {
+    chain: Proof { headers: [end] },
+    earlier_hashes: [filler, filler],
+    contents: [:withheld(filler), :payload(copy "any".bytes)],
+  }
+
+  expect sent.verify(last - 1, last, end.hash()).withheld() == [last - 1]
 }
 
 test "each refusal says what's wrong" {
