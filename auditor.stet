@@ -5,6 +5,7 @@
 // over an entry always lands on that entry's shortest chain back to 0, so an auditor keeps that
 // chain, and compares the new links with it.
 
+import ./excerpt { BadExcerpt, CheckedExcerpt, Excerpt }
 import ./header { Hash, Header, Link }
 import ./links { Position, farthest }
 import ./verifier { Checked, Proof, Rejection, is_chain, is_hop, is_valid }
@@ -66,6 +67,24 @@ pub fn Auditor.verify(self, chain: Proof, earlier: Int) -> Checked fails Rejecti
   }
 
   chain.verify(earlier, @latest.hash)
+}
+
+// Moves on to the entry with this hash, given an excerpt that runs from `latest` to it. Returns the
+// entries after the old `latest`.
+pub fn Auditor.catch_up(edit self, growth: Excerpt, new_hash: Hash) -> CheckedExcerpt
+    fails BadExcerpt {
+  // The check fails unless this is the header that has the new hash.
+  newest = growth.chain.headers.first() else fail :bad_chain(:empty)
+  checked = growth.verify(@latest.position, newest.position, new_hash)
+  whole = growth.to_proof(@latest.position, newest.position)
+  @advance(whole, new_hash) catch reason { fail :bad_chain(reason) }
+  checked.without_first()
+}
+
+// Checks that these are the entries from `first` to `last` of the log that leads to `latest`.
+pub fn Auditor.verify_excerpt(self, sent: Excerpt, first: Int, last: Int) -> CheckedExcerpt
+    fails BadExcerpt {
+  sent.verify(first, last, @latest.hash)
 }
 
 // Keeps the headers that are reached by always taking the longest link. Links never cross, so every

@@ -1,6 +1,9 @@
 import random
+import ./excerpt { Content }
 import ./header { hash_payload }
-import ./helpers { chain_of, hash_at, header_at, log_of }
+import ./helpers {
+  chain_of, excerpt_from, hash_at, header_at, log_of, short_log, texts, two_faced_headers,
+}
 import ./links
 import ./log { SkipLog }
 
@@ -193,6 +196,139 @@ test "however an operator tangles two logs, an auditor sees one version of each 
       checked = auditor.verify(chain, earlier) catch _ { continue }
       expect shown.get_or_insert(earlier, checked.earlier()) == checked.earlier()
       expect_links_agree(chain, edit shown)
+    }
+  }
+}
+
+test "an auditor catches up by an excerpt, just as it would by a proof" {
+  log = short_log()
+  trusted = hash_at(log, 12)
+  var auditor = auditor_at(log, 6), by_proof = auditor_at(log, 6)
+  news = auditor.catch_up(log.build_excerpt(6, 12, 12), trusted)
+  expect texts(news) == ["e7", "e8", "e9", "e10", "e11", "e12"]
+  expect news.later == Link { position: 12, hash: trusted }
+  by_proof.advance(log.build_proof(6, 12), trusted)
+  expect auditor == by_proof
+
+  expect auditor.catch_up(log.build_excerpt(12, 12, 12), trusted).entries.is_empty()
+  expect auditor == by_proof
+  expect texts(auditor.verify_excerpt(log.build_excerpt(2, 4, 12), 2, 4)) == ["e2", "e3", "e4"]
+  expect auditor.verify_excerpt(log.build_excerpt(2, 4, 11), 2, 4) fails :bad_chain(
+    :untrusted_start
+  )
+}
+
+test "an auditor that keeps catching up is given each new entry once" (spurts: List<u8>) {
+  var log = log_of(1), auditor = auditor_at(log, 0), positions = List<Position>()
+  for spurt in spurts {
+    for _ in 0..spurt % 8 { _ = log.append("entry {log.size()}") }
+    newest = log.size() - 1
+    was = auditor.latest.position
+    growth = log.build_excerpt(was, newest, newest, withhold: [was, newest])
+    news = auditor.catch_up(growth, hash_at(log, newest))
+    expect auditor == auditor_at(log, newest)
+    expect news.withheld() == if newest > was { [newest][..] } else { [] }
+    for entry in news.entries {
+      expect entry.has_payload("entry {entry.position}")
+      positions.push(entry.position)
+    }
+  }
+
+  expect positions == List.filled_by(log.size() - 1, at => at + 1)
+}
+
+test "an auditor doesn't catch up by an excerpt that starts or ends elsewhere" {
+  log = short_log()
+  trusted = hash_at(log, 12)
+  var auditor = auditor_at(log, 6)
+  expect auditor.catch_up(log.build_excerpt(5, 12, 12), trusted) fails :wrong_stretch(8, 12)
+  expect auditor.catch_up(log.build_excerpt(7, 12, 12), trusted) fails :wrong_stretch(6, 12)
+  expect auditor.catch_up(log.build_excerpt(6, 11, 12), trusted) fails :wrong_stretch(6, 11)
+  expect auditor.catch_up(log.build_excerpt(6, 11, 11), trusted) fails :bad_chain(:untrusted_start)
+  expect auditor.catch_up(log.build_excerpt(5, 5, 5), hash_at(log, 5)) fails :wrong_stretch(1, 5)
+
+  var no_chain = log.build_excerpt(6, 12, 12)
+  no_chain.chain.headers.clear()
+  expect auditor.catch_up(no_chain, trusted) fails :bad_chain(:empty)
+  expect auditor == auditor_at(log, 6)
+}
+
+test "an auditor doesn't catch up by an excerpt that contradicts its history" {
+  honest = short_log()
+  headers = two_faced_headers(8, 2)
+  growth = excerpt_from(headers, 7, 12, 12)
+
+  // Nothing in the excerpt itself gives it away.
+  expect growth.verify(7, 12, headers[12].hash()).entries.size == 6
+
+  var auditor = auditor_at(honest, 7)
+  expect auditor.catch_up(growth, headers[12].hash()) fails :bad_chain(:conflicting_links(4))
+  expect auditor == auditor_at(honest, 7)
+  expect auditor.catch_up(honest.build_excerpt(7, 12, 12), hash_at(honest, 12)).entries.size == 5
+  expect auditor == auditor_at(honest, 12)
+}
+
+test "an auditor doesn't catch up with a rewritten log" {
+  forged = log_of(14, forged_at: each(0..=7))
+  var auditor = auditor_at(log_of(14), 7)
+  expect auditor.catch_up(forged.build_excerpt(7, 13, 13), hash_at(forged, 13)) fails :bad_chain(
+    :hash_mismatch(7)
+  )
+  expect auditor == auditor_at(log_of(14), 7)
+}
+
+// Returns the excerpt that follows this chain, and then each entry's nearest link back to `first`.
+fn tangled_excerpt(entries: [List<Header>], chain: Proof, first: Int) -> Excerpt {
+  var stretch: List<Header> = [chain.headers[chain.headers.size - 1]]
+  while stretch[0].position > first {
+    link = stretch[0].links[0]
+    before = entries[link.position].first_where(found => found.hash() == link.hash)
+      else panic("each link names one of the versions")
+    stretch.insert(0, before)
+  }
+
+  var earlier = Map<Int, Hash>()
+  for link in stretch.flat_map(found => found.links) {
+    if link.position < first { _ = earlier.get_or_insert(link.position, link.hash) }
+  }
+
+  contents = stretch.map(found => Content.withheld(found.payload_hash))
+  Excerpt { chain, earlier_hashes: earlier.values(), contents }
+}
+
+fn expect_one_version(checked: CheckedExcerpt, edit shown: Map<Position, Hash>) {
+  for entry in checked.entries {
+    expect shown.get_or_insert(entry.position, entry.hash) == entry.hash
+  }
+}
+
+test "however an operator tangles two logs, excerpts and proofs show the same entries" (seed: u64) {
+  var rng = random.new(seed), shown = Map<Position, Hash>()
+  entries = tangled_log(10, edit rng)
+  var auditor = Auditor.new(Proof { headers: [entries[0][0]] }, entries[0][0].hash())
+  for position in 1..entries.size {
+    if rng.below(3) == 0 { continue }
+    for offered in entries[position] {
+      growth = tangled_excerpt(entries, Proof { headers: [offered] }, auditor.latest.position)
+      news = auditor.catch_up(growth, offered.hash()) catch _ { continue }
+      expect_one_version(news, edit shown)
+    }
+
+    for chain in all_chains(entries, auditor.history.headers[0], 0) {
+      last = chain.headers[chain.headers.size - 1].position
+      hash = auditor.verify(chain, last).earlier().hash catch _ { continue }
+      expect shown.get_or_insert(last, hash) == hash
+
+      first = rng.below(last + 1)
+      checked = auditor.verify_excerpt(
+        tangled_excerpt(entries, chain, first),
+        first,
+        last,
+      ) catch _ {
+        continue
+      }
+
+      expect_one_version(checked, edit shown)
     }
   }
 }

@@ -81,6 +81,13 @@ pub fn CheckedExcerpt.withheld(self) -> List<Position> {
   @entries.filter_map(entry => if entry.payload is none { entry.position } else { none })
 }
 
+internal fn CheckedExcerpt.without_first(take self) -> CheckedExcerpt {
+  require @entries.size > 0
+
+  _ = @entries.remove(0)
+  self
+}
+
 // Checks that these are the entries from `first` to `last`, both included, of the log that leads to
 // the entry whose hash is `trusted`.
 pub fn Excerpt.verify(self, first: Int, last: Int, trusted: Hash) -> CheckedExcerpt
@@ -104,7 +111,7 @@ pub fn Excerpt.verify(self, first: Int, last: Int, trusted: Hash) -> CheckedExce
 }
 
 // Returns the chain, continued through every entry from `last` back to `first`. It isn't checked.
-fn Excerpt.to_proof(self, first: Int, last: Int) -> Proof fails BadExcerpt {
+internal fn Excerpt.to_proof(self, first: Int, last: Int) -> Proof fails BadExcerpt {
   end = @chain.headers.last() else fail :bad_chain(:empty)
   if end.position != last or not 0 <= first <= last or @contents.size - 1 != last - first {
     fail :wrong_stretch(@contents.size, end.position)
