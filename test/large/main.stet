@@ -1,5 +1,6 @@
-// Builds a log of over a million entries, and checks proofs across all of it.
-import skiplog { Auditor, SkipLog }
+// Builds a log of over a million entries, and checks proofs and excerpts across all of it.
+import json
+import skiplog { Auditor, CheckedExcerpt, Excerpt, SkipLog }
 
 const size = (1 << 20) + 1
 
@@ -26,4 +27,38 @@ fn main() {
   }
 
   if auditor.history.headers.size != 2 { panic("the auditor kept more than it needs") }
+  check_excerpts(log)
+}
+
+// These read only the first million entries.
+fn check_excerpts(log: SkipLog) {
+  newest = 999_999
+  trusted = log.hash(newest) else panic("entry {newest} is missing")
+  sent = json.encode(log.build_excerpt(500_000, 500_999, newest))
+  if sent.size >= 120_000 { panic("1,000 entries took {sent.size} bytes") }
+  expect_entries(json.decode<Excerpt>(sent).verify(500_000, 500_999, trusted), 500_000, 500_999)
+
+  started = Clock.monotonic()
+  whole = log.build_excerpt(0, newest, newest)
+  expect_entries(whole.verify(0, newest, trusted), 0, newest)
+  elapsed = Clock.monotonic() - started
+  if elapsed > 10s { panic("the whole log's excerpt took {elapsed}") }
+
+  start = log.build_proof(0, 0)
+  var auditor = Auditor.new(start, start.headers[0].hash())
+  expect_entries(auditor.catch_up(whole, trusted), 1, newest)
+
+  // Withholding takes no longer for a long list of positions.
+  withhold = List.filled_by(500_000, at => newest - 2 * at)
+  half = auditor.verify_excerpt(log.build_excerpt(1, newest, newest, withhold), 1, newest)
+  if half.withheld() != withhold.reversed() { panic("the wrong entries were withheld") }
+}
+
+fn expect_entries(checked: CheckedExcerpt, first: Int, last: Int) {
+  if checked.entries.size != last - first + 1 { panic("there are {checked.entries.size} entries") }
+  for at, entry in checked.entries {
+    if entry.position != first + at or entry.payload != "entry {first + at}".bytes {
+      panic("entry {first + at} is wrong")
+    }
+  }
 }
