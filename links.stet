@@ -49,15 +49,44 @@ pub fn longest_toward(from: Position, goal: Position) -> Level {
 // Returns the positions before `first` that the entries from `first` to `last` link to, nearest
 // first. Links never cross, so they're all on the way back from `first - 1` by longest links.
 pub fn targets_before(first: Position, last: Position) -> List<Position> {
+  claim never panics
+  claim terminates
+  claim result.size <= 64
+  claim every position in result { position < first }
+  claim every from in first..=last {
+    every level in 0..count(from) {
+      target(from, level) >= first or result.has(target(from, level))
+    }
+  }
+
   if first == 0 { return [] }
 
   var position: Position = first - 1
   var found: List<Position> = [position]
   while position > 0 {
     decreases position
+    invariant position < first and found.size <= 64
+    invariant every earlier in found { earlier < first }
+    invariant position == 0 or count(position) >= found.size
+    invariant every from in first..=last {
+      every level in 0..count(from) {
+        not position <= target(from, level) < first or found.has(target(from, level))
+      }
+    }
 
     // The first entry whose links jump over this one is as far ahead as its own links reach back.
     reach = 1 << position.trailing_zeros()
+    prove position - reach == farthest(position)
+    prove every from in first..=last {
+      every level in 0..count(from) {
+        if target(from, level) < position {
+          from - position >= reach and target(from, level) <= farthest(position)
+        }
+      }
+    } by {
+      if target(from, level) < position { jumps_over(from, level, position) }
+    }
+
     if reach > last - position { break }
     position -= reach
     found.push(position)
@@ -116,6 +145,18 @@ pub proof fn links_never_cross(top: Position, bottom: Position, from: Position, 
   } by {
     if bottom == top - (1 << long) { levels_nest(top, long, from, short) }
   }
+}
+
+// A link that jumps over an entry has at least that entry's longest step on each side of it.
+proof fn jumps_over(from: Position, level: Level, over: Position) {
+  require level < count(from), target(from, level) < over < from
+  claim from - over >= 1 << over.trailing_zeros() and target(from, level) <= farthest(over)
+
+  zeros = over.trailing_zeros()
+  levels_nest(from, level, over, zeros)
+  prove zeros < level
+  prove from % (1 << zeros) == 0 by bits
+  multiples_are_apart(from, over, 0, zeros)
 }
 
 proof fn levels_nest(top: Position, long: Level, from: Position, short: Level) {

@@ -151,6 +151,35 @@ pub fn SkipLog.build_excerpt(
   later: Int,
   withhold: [Int] = [],
 ) -> Excerpt fails NoProof {
+  claim succeeds == (0 <= first <= last <= later < @size())
+  claim if succeeds {
+    result.chain.headers.size <= 2 * links.ceil_log2(later - last + 1) + 1
+      and result.earlier_hashes.size <= 64
+  }
+
+  claim if succeeds {
+    @hash(later) is some(trusted)
+      and verifier.is_valid(result.chain.headers, last, trusted)
+      and @has_all(result.chain.headers)
+  }
+
+  claim if succeeds {
+    result.earlier_hashes.size == links.targets_before(first, last).size
+      and every at, target in links.targets_before(first, last) {
+        result.earlier_hashes[at] == @hash(target)
+      }
+  }
+
+  // Just the entries that were named are withheld, and they carry only their payload's hash.
+  claim if succeeds {
+    result.contents.size == last - first + 1 and every at, content in result.contents {
+      @payload(first + at) is some(real) and match content {
+        :payload(bytes) => not withhold.has(first + at) and bytes == real
+        :withheld(hash) => withhold.has(first + at) and hash == hash_payload(real)
+      }
+    }
+  }
+
   if not 0 <= first < @size() { fail :no_such_entry(first) }
   chain = @build_proof(last, later)
   if first > last { fail :out_of_order(first, last) }
