@@ -5,10 +5,12 @@
 // check rebuilds that proof and leaves the rest to `Proof.verify`, so an excerpt can't show
 // anything that a proof couldn't.
 
+part proofs/rebuilding
+
 import json { Json }
-import ./header { Hash, Header, Link, hash_payload }
+import ./header { Hash, Header, Link, hash_payload, is_payload_hash }
 import ./links { Position }
-import ./verifier { Proof, Rejection }
+import ./verifier { Proof, Rejection, is_chain, is_valid }
 
 // What an excerpt carries for one entry. If its payload is withheld, that's the payload's hash.
 pub type Content = payload(List<u8>) | withheld(Hash)
@@ -61,9 +63,17 @@ pub type CheckedEntry {
   // Keeps a port from supplying or editing an entry that has been taken out of its excerpt.
   seal: Sealed<()>,
 }
+  claim if @payload is some(bytes) { is_payload_hash(@payload_hash, bytes) }
+
+// Whether this is the entry that has the header.
+pub spec fn CheckedEntry.describes(self, header: Header) -> Bool {
+  @position == header.position and header.has_hash(@hash) and @payload_hash == header.payload_hash
+}
 
 // Returns true if this is what the entry holds, whether or not it was withheld.
 pub fn CheckedEntry.has_payload(self, payload: [u8]) -> Bool {
+  claim result == is_payload_hash(@payload_hash, payload)
+
   @payload_hash == hash_payload(payload)
 }
 
@@ -74,15 +84,31 @@ pub type CheckedExcerpt {
   // Oldest first.
   pub readonly entries: List<CheckedEntry>,
   seal: Sealed<()>,
+  // The proof that the excerpt stood for. Only claims can read it.
+  pub readonly chain: ProofOnly<List<Header>>,
 }
+  // Even this module can't make one that no valid chain supports.
+  claim is_chain(@chain)
+    and @chain[0].has_hash(@later.hash)
+    and @chain[0].position == @later.position
+  claim every entry in @entries {
+    any header in @chain { entry.describes(header) }
+  }
 
 // Returns the positions of the entries whose payloads were withheld, oldest first.
 pub fn CheckedExcerpt.withheld(self) -> List<Position> {
+  claim every position: Position {
+    result.has(position)
+      == any entry in @entries { entry.position == position and entry.payload is none }
+  }
+
   @entries.filter_map(entry => if entry.payload is none { entry.position } else { none })
 }
 
 internal fn CheckedExcerpt.without_first(take self) -> CheckedExcerpt {
   require @entries.size > 0
+  claim result.later == old @later and result.chain == old @chain
+  claim identical(result.entries[..], (old @entries)[1..])
 
   _ = @entries.remove(0)
   self
@@ -92,11 +118,36 @@ internal fn CheckedExcerpt.without_first(take self) -> CheckedExcerpt {
 // the entry whose hash is `trusted`.
 pub fn Excerpt.verify(self, first: Int, last: Int, trusted: Hash) -> CheckedExcerpt
     fails BadExcerpt {
+  // It passes exactly when it stands for a proof that does.
+  claim if succeeds {
+    @stands_for(result.chain, first, last) and is_valid(result.chain, first, trusted)
+  }
+
+  claim every whole: Proof {
+    if @stands_for(whole.headers, first, last) and is_valid(whole.headers, first, trusted) {
+      succeeds
+    }
+  }
+
+  claim if succeeds {
+    result.later.hash == trusted and @shows(result, first, skipped: 0)
+  }
+
+  // This follows from the above, but only a short claim can remove a caller's guard.
+  claim if succeeds { result.entries.size > 0 }
+
   whole = @to_proof(first, last)
   checked = whole.verify(first, trusted) catch reason { fail :bad_chain(reason) }
 
   var entries = List<CheckedEntry>()
   for at, content in @contents {
+    invariant entries.size == at
+    invariant every done, entry in entries {
+      entry.position == first + done
+        and entry.payload == @contents[done].shown()
+        and entry.describes(whole.headers[whole.headers.size - 1 - done])
+    }
+
     header = whole.headers[whole.headers.size - 1 - at]
     entries.push(CheckedEntry {
       position: header.position,
@@ -107,17 +158,35 @@ pub fn Excerpt.verify(self, first: Int, last: Int, trusted: Hash) -> CheckedExce
     })
   }
 
-  CheckedExcerpt { later: checked.later(), entries, seal: Sealed(()) }
+  CheckedExcerpt {
+    later: checked.later(),
+    entries,
+    seal: Sealed(()),
+    chain: proof_only(whole.headers),
+  }
 }
 
 // Returns the chain, continued through every entry from `last` back to `first`. It isn't checked.
 internal fn Excerpt.to_proof(self, first: Int, last: Int) -> Proof fails BadExcerpt {
+  claim if succeeds { @stands_for(result.headers, first, last) }
+  claim every whole: Proof {
+    if @stands_for(whole.headers, first, last) { succeeds and result == whole }
+  }
+
   end = @chain.headers.last() else fail :bad_chain(:empty)
   if end.position != last or not 0 <= first <= last or @contents.size - 1 != last - first {
     fail :wrong_stretch(@contents.size, end.position)
   }
 
   var stretch = @rebuild(first, last)
+  prove every whole: Proof {
+    if @stands_for(whole.headers, first, last) { stretch == @stretch_in(whole.headers) }
+  } by {
+    if @stands_for(whole.headers, first, last) {
+      rebuilt_alike(self, stretch, @stretch_in(whole.headers), first, last, stretch.size)
+    }
+  }
+
   if stretch.pop() != end { fail :altered }
   stretch.reverse()
   Proof { headers: @chain.headers + stretch }
@@ -126,16 +195,30 @@ internal fn Excerpt.to_proof(self, first: Int, last: Int) -> Proof fails BadExce
 // Works out the stretch's headers, oldest first, as the log did when it appended them.
 fn Excerpt.rebuild(self, first: Position, last: Position) -> List<Header> fails BadExcerpt {
   require first <= last and @contents.size - 1 == last - first
+  claim succeeds == (@earlier_hashes.size == links.targets_before(first, last).size)
+  claim if succeeds {
+    result.size == @contents.size and @are_rebuilt(result, first, last)
+  }
 
   earlier = links.targets_before(first, last)
   if @earlier_hashes.size != earlier.size { fail :wrong_hash_count }
 
   var headers = List<Header>(), hashes = List<Hash>()
   for at, content in @contents {
+    invariant headers.size == at and hashes.size == at
+    invariant every done, header in headers { header.has_hash(hashes[done]) }
+    invariant @are_rebuilt(headers, first, last)
+
     position = first + at
     var listed = List<Link>()
     for level in 0..links.count(position) {
+      invariant listed.size == level
+      invariant every done, link in listed {
+        link.position == position - (1 << done) and @is_rebuilt_link(link, headers, first, last)
+      }
+
       target = position - (1 << level)
+      prove target == links.target(position, level)
       hash = if target >= first {
         hashes[target - first]
       } else {
@@ -165,4 +248,71 @@ fn Content.shown(self) -> List<u8>? {
     :payload(bytes) => bytes
     :withheld(_) => none
   }
+}
+
+// Whether this excerpt is the short form of these headers, with `first` to `last` as its stretch.
+pub spec fn Excerpt.stands_for(self, whole: [Header], first: Int, last: Int) -> Bool {
+  0 <= first <= last
+    and @contents.size == last - first + 1
+    and @earlier_hashes.size == links.targets_before(first, last).size
+    and @chain.headers.size > 0
+    and whole.size == @chain.headers.size + last - first
+    and whole[..@chain.headers.size] == @chain.headers
+    and @are_rebuilt(@stretch_in(whole), first, last)
+}
+
+// The headers from the chain's last one on, oldest first.
+pub spec fn Excerpt.stretch_in(self, whole: [Header]) -> [Header] {
+  require 0 < @chain.headers.size <= whole.size
+
+  whole[@chain.headers.size - 1..].reversed()
+}
+
+// Whether these are the first headers of the stretch, as the excerpt gives them.
+pub spec fn Excerpt.are_rebuilt(self, headers: [Header], first: Position, last: Position) -> Bool {
+  headers.size <= @contents.size and every at, header in headers {
+    header.position == first + at
+      and header.is_well_formed()
+      and @contents[at].has_hash(header.payload_hash)
+      and every link in header.links { @is_rebuilt_link(link, headers[..at], first, last) }
+  }
+}
+
+// Whether the link has the hash of one of the stretch's headers, or the one that the excerpt
+// carries for an earlier entry.
+spec fn Excerpt.is_rebuilt_link(
+  self,
+  link: Link,
+  headers: [Header],
+  first: Position,
+  last: Position,
+) -> Bool {
+  if link.position >= first {
+    link.position - first < headers.size and headers[link.position - first].has_hash(link.hash)
+  } else {
+    links.targets_before(first, last).find(link.position) is some(at)
+      and @earlier_hashes.get(at) == link.hash
+  }
+}
+
+spec fn Content.has_hash(self, hash: Hash) -> Bool {
+  match self {
+    :payload(bytes) => is_payload_hash(hash, bytes)
+    :withheld(given) => given == hash
+  }
+}
+
+// Whether the result has this excerpt's entries in order, apart from the `skipped` oldest. Each has
+// the hashes that the checked chain gives it, and the payload that the excerpt carries, if any.
+pub spec fn Excerpt.shows(self, checked: CheckedExcerpt, first: Int, skipped: Size) -> Bool {
+  checked.entries.size + skipped == @contents.size
+    and @contents.size <= checked.chain.size
+    and every at, entry in checked.entries {
+      entry.position == first + skipped + at
+        and entry.describes(checked.chain[checked.chain.size - 1 - skipped - at])
+        and match @contents[skipped + at] {
+          :payload(bytes) => entry.payload == bytes
+          :withheld(_) => entry.payload is none
+        }
+    }
 }

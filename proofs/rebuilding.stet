@@ -1,0 +1,26 @@
+// The lemmas behind the claims in excerpt.stet.
+
+part of excerpt
+
+// An excerpt gives its headers in only one way, since each follows from the ones before it.
+proof fn rebuilt_alike(
+  sent: Excerpt,
+  a: [Header],
+  b: [Header],
+  first: Position,
+  last: Position,
+  count: Int,
+) {
+  require sent.are_rebuilt(a, first, last), sent.are_rebuilt(b, first, last)
+  require a.size == b.size, 0 <= count <= a.size
+  decreases count
+  claim a[..count] == b[..count]
+
+  if count > 0 {
+    at = count - 1
+    rebuilt_alike(sent, a, b, first, last, at)
+    prove a[at].links.size == b[at].links.size
+    prove every level in 0..a[at].links.size { a[at].links[level] == b[at].links[level] }
+    prove a[at] == b[at]
+  }
+}
