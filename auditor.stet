@@ -44,6 +44,8 @@ pub fn Auditor.advance(edit self, growth: Proof, new_hash: Hash) fails Rejection
     @latest.hash == new_hash and @latest.position >= before.latest.position
   }
 
+  claim if succeeds { @latest.position == growth.headers[0].position }
+
   // The new chain has to lead to the entry that was accepted, and agree with its history.
   claim succeeds
     == (is_valid(growth.headers, before.latest.position, new_hash)
@@ -73,6 +75,32 @@ pub fn Auditor.verify(self, chain: Proof, earlier: Int) -> Checked fails Rejecti
 // entries after the old `latest`.
 pub fn Auditor.catch_up(edit self, growth: Excerpt, new_hash: Hash) -> CheckedExcerpt
     fails BadExcerpt {
+  spec before = old self
+  spec first = before.latest.position
+
+  claim if fails { identical(self, before) }
+  claim if succeeds {
+    @latest.hash == new_hash and result.later == @latest and growth.shows(result, first, skipped: 1)
+  }
+
+  // It's accepted exactly when it ends at the new entry, and stands for a proof that `advance`
+  // takes.
+  claim if succeeds {
+    growth.stands_for(result.chain, first, @latest.position)
+      and before.accepts(result.chain, new_hash)
+  }
+
+  claim every whole: Proof {
+    if before.accepts(whole.headers, new_hash)
+        and growth.stands_for(whole.headers, first, whole.headers[0].position) {
+      succeeds
+    }
+  }
+
+  claim if succeeds {
+    every kept in @history.headers { (result.chain + before.history.headers[1..]).has(kept) }
+  }
+
   // The check fails unless this is the header that has the new hash.
   newest = growth.chain.headers.first() else fail :bad_chain(:empty)
   checked = growth.verify(@latest.position, newest.position, new_hash)
@@ -84,6 +112,21 @@ pub fn Auditor.catch_up(edit self, growth: Excerpt, new_hash: Hash) -> CheckedEx
 // Checks that these are the entries from `first` to `last` of the log that leads to `latest`.
 pub fn Auditor.verify_excerpt(self, sent: Excerpt, first: Int, last: Int) -> CheckedExcerpt
     fails BadExcerpt {
+  claim if succeeds {
+    sent.stands_for(result.chain, first, last) and is_valid(result.chain, first, @latest.hash)
+  }
+
+  claim every whole: Proof {
+    if sent.stands_for(whole.headers, first, last)
+        and is_valid(whole.headers, first, @latest.hash) {
+      succeeds
+    }
+  }
+
+  claim if succeeds {
+    result.later.hash == @latest.hash and sent.shows(result, first, skipped: 0)
+  }
+
   sent.verify(first, last, @latest.hash)
 }
 
@@ -118,6 +161,14 @@ fn shortened(chain: [Header]) -> List<Header> {
   }
 
   kept
+}
+
+// Whether the chain leads from the new hash to the entry that was accepted, and agrees with its
+// history.
+pub spec fn Auditor.accepts(self, growth: [Header], new_hash: Hash) -> Bool {
+  is_valid(growth, @latest.position, new_hash)
+    and growth[growth.size - 1].has_hash(@latest.hash)
+    and is_valid(growth + @history.headers[1..], 0, new_hash)
 }
 
 // Whether each hop uses its header's longest link.
