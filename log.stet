@@ -2,7 +2,7 @@
 
 import idmap { Id, IdMap }
 import ./excerpt { Content, Excerpt }
-import ./header { Hash, Header, Link, hash_payload }
+import ./header { Hash, Header, Link, hash_payload, is_payload_hash }
 import ./links { Position }
 import ./verifier { Proof }
 
@@ -164,20 +164,12 @@ pub fn SkipLog.build_excerpt(
   }
 
   claim if succeeds {
-    result.earlier_hashes.size == links.targets_before(first, last).size
-      and every at, target in links.targets_before(first, last) {
-        result.earlier_hashes[at] == @hash(target)
-      }
+    @is_source_of(result, first, last) and result.chain.headers[0].position == later
   }
 
-  // Just the entries that were named are withheld, and they carry only their payload's hash.
+  // Just the entries that were named are withheld.
   claim if succeeds {
-    result.contents.size == last - first + 1 and every at, content in result.contents {
-      @payload(first + at) is some(real) and match content {
-        :payload(bytes) => not withhold.has(first + at) and bytes == real
-        :withheld(hash) => withhold.has(first + at) and hash == hash_payload(real)
-      }
-    }
+    every at, content in result.contents { (content is :withheld(_)) == withhold.has(first + at) }
   }
 
   if not 0 <= first < @size() { fail :no_such_entry(first) }
@@ -236,6 +228,21 @@ pub spec fn SkipLog.holds(self, found: Header) -> Bool {
 // Whether each of these is the header that the log gives for its position.
 pub spec fn SkipLog.has_all(self, headers: [Header]) -> Bool {
   every found in headers { @header(found.position) == found }
+}
+
+// Whether the excerpt has this log's payloads from `first` to `last`, or their hashes, and this
+// log's hashes of the earlier entries that they link to.
+pub spec fn SkipLog.is_source_of(self, sent: Excerpt, first: Position, last: Position) -> Bool {
+  earlier = links.targets_before(first, last)
+  sent.earlier_hashes.size == earlier.size
+    and (every at, target in earlier { sent.earlier_hashes[at] == @hash(target) })
+    and sent.contents.size == last - first + 1
+    and every at, content in sent.contents {
+      @payload(first + at) is some(real) and match content {
+        :payload(bytes) => bytes == real
+        :withheld(hash) => is_payload_hash(hash, real)
+      }
+    }
 }
 
 // Whether each link has the hash of the log's entry at its position.

@@ -2,11 +2,12 @@
 // A law about an attacker supposes that the headers and payloads in question aren't a SHA-256
 // collision, which no proof can rule out.
 
-part proofs/chains
+part proofs/chains, proofs/excerpts
 
 import sha256
 import ./auditor { Auditor }
-import ./header { Hash, Header, Link, hashed_bytes }
+import ./excerpt { CheckedEntry, CheckedExcerpt, Excerpt }
+import ./header { Hash, Header, Link, hashed_bytes, is_payload_hash }
 import ./links { Position, is_link, links_never_cross }
 import ./log { SkipLog }
 import ./verifier { Proof, hop_is_a_link, is_chain, is_valid }
@@ -178,4 +179,120 @@ pub fn honest_growth_is_accepted(log: SkipLog, edit follower: Auditor, newer: Li
 // An auditor that's resumed from what it saved is the same auditor.
 pub proof fn resuming_loses_nothing(saved: Auditor) {
   claim Auditor.new(saved.history, saved.latest.hash) == saved
+}
+
+// Whether none of these headers collides with one of the log's.
+spec fn never_collide_with(log: SkipLog, chain: [Header]) -> Bool {
+  every shown in chain {
+    every position in 0..log.size() {
+      log.header(position) is some(real) and not collide(shown, real)
+    }
+  }
+}
+
+// Whether the entry has the log's hashes for its position, and the log's payload if it shows one.
+spec fn is_true_of(log: SkipLog, entry: CheckedEntry) -> Bool {
+  entry.hash == log.hash(entry.position)
+    and log.payload(entry.position) is some(real)
+    and is_payload_hash(entry.payload_hash, real)
+    and if entry.payload is some(shown) {
+      shown == real or payloads_collide(shown, real)
+    } else {
+      true
+    }
+}
+
+// An excerpt that passes against one of a log's hashes shows exactly that log's entries from
+// `first` to `last`, in order.
+pub proof fn excerpts_show_the_true_stretch(
+  log: SkipLog,
+  sent: Excerpt,
+  first: Int,
+  last: Int,
+  later: Int,
+  trusted: Hash,
+) {
+  require log.hash(later) == trusted
+  claim if sent.verify(first, last, trusted) returns checked {
+    if never_collide_with(log, checked.chain) {
+      checked.later == Link { position: later, hash: trusted }
+        and checked.entries.size == last - first + 1
+        and every at, entry in checked.entries {
+          entry.position == first + at and is_true_of(log, entry)
+        }
+    }
+  }
+
+  if sent.verify(first, last, trusted) returns checked {
+    if never_collide_with(log, checked.chain) { checked_entries_are_true(log, checked, later, []) }
+  }
+}
+
+// The entries are true whichever call returned them, and a payload that's disclosed later passes
+// its entry's test only if it's the real one.
+pub proof fn checked_entries_are_true(
+  log: SkipLog,
+  checked: CheckedExcerpt,
+  later: Int,
+  disclosed: [u8],
+) {
+  require log.hash(later) == checked.later.hash, never_collide_with(log, checked.chain)
+  claim checked.later.position == later
+  claim every entry in checked.entries { is_true_of(log, entry) }
+  claim every entry in checked.entries {
+    log.payload(entry.position) is some(real)
+      and (entry.has_payload(disclosed) == (disclosed == real) or payloads_collide(disclosed, real))
+  }
+
+  no_entry_can_be_forged(log, checked.chain, checked.chain[checked.chain.size - 1].position, later)
+}
+
+// Every excerpt that an honest log builds passes, and withholds just what the operator named.
+pub fn honest_excerpts_pass(
+  log: SkipLog,
+  first: Int,
+  last: Int,
+  later: Link,
+  withhold: [Int],
+) -> CheckedExcerpt {
+  proved require log.hash(later.position) == later.hash
+  claim never panics
+  claim succeeds == (0 <= first <= last <= later.position)
+  claim if succeeds {
+    every entry in result.entries { (entry.payload is none) == withhold.has(entry.position) }
+  }
+
+  sent = log.build_excerpt(first, last, later.position, withhold)
+  whole = own_chain(log, sent, first, last, later.hash)
+  prove sent.stands_for(whole.headers, first, last)
+  sent.verify(first, last, later.hash)
+}
+
+// An auditor that has only an honest log's headers catches up by that log's excerpt, every time,
+// and afterward it still has only the log's headers.
+pub fn honest_catch_up_is_accepted(
+  log: SkipLog,
+  edit follower: Auditor,
+  newer: Link,
+  withhold: [Int],
+) {
+  proved require log.has_all(follower.history.headers)
+  proved require log.hash(newer.position) == newer.hash, newer.position >= follower.latest.position
+  claim never panics
+  claim succeeds and follower.latest == newer and log.has_all(follower.history.headers)
+
+  first = follower.latest.position
+  growth = log.build_excerpt(first, newer.position, newer.position, withhold)
+  whole = own_chain(log, growth, first, newer.position, newer.hash)
+  spec history = follower.history.headers
+  spec joined = whole.headers + history[1..]
+  prove whole.headers[whole.headers.size - 1] == history[0]
+  proof own_links_agree(log, joined)
+  prove is_valid(joined, 0, newer.hash)
+  prove whole.headers[0].position == newer.position
+  prove follower.accepts(whole.headers, newer.hash)
+  news = follower.catch_up(growth, newer.hash)
+  prove news.chain == whole.headers by {
+    excerpt.stands_for_one_chain(growth, news.chain, whole.headers, first, newer.position)
+  }
 }

@@ -24,3 +24,10 @@ proof fn rebuilt_alike(
     prove a[at] == b[at]
   }
 }
+
+pub proof fn stands_for_one_chain(sent: Excerpt, a: [Header], b: [Header], first: Int, last: Int) {
+  require sent.stands_for(a, first, last), sent.stands_for(b, first, last)
+  claim a == b
+
+  rebuilt_alike(sent, sent.stretch_in(a), sent.stretch_in(b), first, last, sent.contents.size)
+}
