@@ -296,3 +296,180 @@ pub fn honest_catch_up_is_accepted(
     excerpt.stands_for_one_chain(growth, news.chain, whole.headers, first, newer.position)
   }
 }
+
+// Even an operator who made up every header can't show two versions of an entry under one hash, by
+// two excerpts.
+pub proof fn excerpts_agree(
+  a: CheckedExcerpt,
+  b: CheckedExcerpt,
+  x: CheckedEntry,
+  y: CheckedEntry,
+) {
+  require a.later.hash == b.later.hash, never_collide(a.chain, b.chain)
+  require a.entries.has(x), b.entries.has(y), x.position == y.position
+  claim x.hash == y.hash and x.payload_hash == y.payload_hash
+  claim if x.payload is some(one) and y.payload is some(other) {
+    one == other or payloads_collide(one, other)
+  }
+
+  one_hash_fixes_each_entry(chain_to(a, x), chain_to(b, y), x.position, a.later.hash)
+}
+
+// Nor can it by an excerpt and a proof.
+pub proof fn excerpts_agree_with_proofs(
+  checked: CheckedExcerpt,
+  entry: CheckedEntry,
+  chain: Proof,
+) {
+  require checked.entries.has(entry), never_collide(checked.chain, chain.headers)
+  claim if chain.verify(entry.position, checked.later.hash) returns shown {
+    shown.earlier().hash == entry.hash and shown.payload_hash() == entry.payload_hash
+  }
+
+  if is_valid(chain.headers, entry.position, checked.later.hash) {
+    one_hash_fixes_each_entry(
+      chain_to(checked, entry),
+      chain.headers,
+      entry.position,
+      checked.later.hash,
+    )
+  }
+}
+
+// Any of the calls that an Auditor has, with any arguments.
+pub type Call =
+  | verify(Proof, Int)
+  | verify_excerpt(Excerpt, Int, Int)
+  | advance(Proof, Hash)
+  | catch_up(Excerpt, Hash)
+
+// Whether `seen` has each header that the call sends, or that its excerpt stands for.
+spec fn Call.is_among(self, seen: [Header]) -> Bool {
+  match self {
+    :verify(chain, _) | :advance(chain, _) => is_among(chain.headers, seen)
+    :verify_excerpt(sent, _, _) | :catch_up(sent, _) => every whole: AnyChain {
+      if any first: Int {
+        any last: Int { sent.stands_for(whole.headers, first, last) }
+      } {
+        is_among(whole.headers, seen)
+      }
+    }
+  }
+}
+
+spec data AnyChain { headers: List<Header> }
+
+// What a call showed of one entry, and the chain that it came from.
+type Sighting { hash: Hash, payload_hash: Hash, chain: ProofOnly<List<Header>> }
+
+// Makes the call, and returns what it showed of the entry at this position, if anything.
+fn make_call(edit follower: Auditor, call: Call, position: Int, seen: [Header]) -> Sighting? {
+  spec was = old follower
+  spec is_known =
+    never_collide(seen, seen) and is_among(was.history.headers, seen) and call.is_among(seen)
+
+  claim if is_known { follows(follower, was, seen) }
+  claim if result is some(found) {
+    found.ends_its_chain() and is_valid(found.chain, position, follower.latest.hash)
+  }
+
+  claim if is_known and result is some(found) { is_among(found.chain, seen) }
+
+  match call {
+    :verify(chain, earlier) => {
+      checked = follower.verify(chain, earlier) catch _ { return none }
+      if checked.earlier().position != position { return none }
+      Sighting {
+        hash: checked.earlier().hash,
+        payload_hash: checked.payload_hash(),
+        chain: proof_only(chain.headers),
+      }
+    }
+    :verify_excerpt(sent, first, last) => {
+      checked = follower.verify_excerpt(sent, first, last) catch _ { return none }
+      prove if is_known { is_among(checked.chain, seen) } by {
+        is_seen(call, sent, checked.chain, first, last, seen)
+      }
+
+      sighting_in(checked, position)
+    }
+    :advance(growth, new_hash) => {
+      follower.advance(growth, new_hash) catch _ { return none }
+      prove if is_known { follows(follower, was, seen) } by {
+        growth_follows(was, growth.headers, follower, seen)
+      }
+
+      none
+    }
+    :catch_up(growth, new_hash) => {
+      checked = follower.catch_up(growth, new_hash) catch _ { return none }
+      prove if is_known { is_among(checked.chain, seen) } by {
+        is_seen(call, growth, checked.chain, was.latest.position, follower.latest.position, seen)
+      }
+
+      prove if is_known { follows(follower, was, seen) } by {
+        growth_follows(was, checked.chain, follower, seen)
+      }
+
+      sighting_in(checked, position)
+    }
+  }
+}
+
+fn sighting_in(checked: CheckedExcerpt, position: Int) -> Sighting? {
+  claim if result is some(found) {
+    found.ends_its_chain()
+      and is_valid(found.chain, position, checked.later.hash)
+      and is_among(found.chain, checked.chain)
+  }
+
+  entry = try checked.entries.first_where(found => found.position == position)
+  Sighting {
+    hash: entry.hash,
+    payload_hash: entry.payload_hash,
+    chain: proof_only(chain_to(checked, entry)),
+  }
+}
+
+// An auditor makes a call that shows an entry, then any number of calls, and then another that
+// shows that position. Returns false if the two showed different entries, which never happens.
+pub fn no_call_shows_another_version(
+  start: Auditor,
+  before: Call,
+  between: [Call],
+  after: Call,
+  position: Int,
+  seen: [Header],
+) -> Bool {
+  spec is_known = never_collide(seen, seen)
+    and is_among(start.history.headers, seen)
+    and before.is_among(seen)
+    and after.is_among(seen)
+    and every call in between { call.is_among(seen) }
+
+  claim if is_known { result }
+
+  var follower = copy start
+  first = make_call(edit follower, before, position, seen) else return true
+  spec holder = follower
+  for call in between {
+    invariant if is_known { follows(follower, holder, seen) }
+
+    spec was = follower
+    _ = make_call(edit follower, call, position, seen)
+    prove if is_known { follows(follower, holder, seen) } by {
+      follows_on(follower, was, holder, seen)
+    }
+  }
+
+  spec was = follower
+  second = make_call(edit follower, after, position, seen) else return true
+  prove if is_known {
+    first.chain[first.chain.size - 1] == second.chain[second.chain.size - 1]
+  } by {
+    follows_on(follower, was, holder, seen)
+    followers_agree(follower, holder, first.chain, second.chain, position, seen)
+  }
+
+  first.hash == second.hash and first.payload_hash == second.payload_hash
+}

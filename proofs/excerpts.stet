@@ -69,3 +69,93 @@ proof fn own_stretch(
     }
   }
 }
+
+// The proof of one entry of a checked excerpt, which is its chain as far as that entry.
+spec fn chain_to(checked: CheckedExcerpt, entry: CheckedEntry) -> [Header] {
+  require checked.entries.has(entry)
+  claim is_valid(result, entry.position, checked.later.hash)
+  claim entry.describes(result[result.size - 1]) and is_among(result, checked.chain)
+
+  at = checked.chain.find_where(found => entry.describes(found)) else return []
+  checked.chain[..at + 1]
+}
+
+spec fn Sighting.ends_its_chain(self) -> Bool {
+  @chain.last() is some(end) and end.has_hash(@hash) and end.payload_hash == @payload_hash
+}
+
+proof fn is_seen(
+  call: Call,
+  sent: Excerpt,
+  whole: [Header],
+  first: Int,
+  last: Int,
+  seen: [Header],
+) {
+  require call is :verify_excerpt(given, _, _) | :catch_up(given, _) and given == sent
+  require call.is_among(seen), sent.stands_for(whole, first, last)
+  claim is_among(whole, seen)
+
+  prove sent.stands_for(AnyChain { headers: whole }.headers, first, last)
+}
+
+// Whether `now` has kept to the history of `was`. A chain that touches the new history, and goes on
+// to an entry that was already accepted, touches the old one too.
+spec fn follows(now: Auditor, was: Auditor, seen: [Header]) -> Bool {
+  is_among(now.history.headers, seen)
+    and now.latest.position >= was.latest.position
+    and every chain: AnyChain {
+      if leads_into(chain.headers, was, seen) and touches(chain.headers, now.history.headers) {
+        touches(chain.headers, was.history.headers)
+      }
+    }
+}
+
+spec fn leads_into(chain: [Header], holder: Auditor, seen: [Header]) -> Bool {
+  is_chain(chain)
+    and is_among(chain, seen)
+    and chain[chain.size - 1].position <= holder.latest.position
+}
+
+proof fn growth_follows(was: Auditor, growth: [Header], now: Auditor, seen: [Header]) {
+  require never_collide(seen, seen), is_among(was.history.headers, seen), is_among(growth, seen)
+  require was.accepts(growth, now.latest.hash), now.latest.position >= was.latest.position
+  require is_among(now.history.headers, growth + was.history.headers[1..])
+  claim follows(now, was, seen)
+
+  prove every chain: AnyChain {
+    if leads_into(chain.headers, was, seen) and touches(chain.headers, now.history.headers) {
+      touches(chain.headers, was.history.headers)
+    }
+  } by {
+    if leads_into(chain.headers, was, seen) and touches(chain.headers, now.history.headers) {
+      touches_older_history(chain.headers, was, growth, now, seen)
+    }
+  }
+}
+
+proof fn follows_on(now: Auditor, was: Auditor, start: Auditor, seen: [Header]) {
+  require follows(now, was, seen), follows(was, start, seen)
+  claim follows(now, start, seen)
+}
+
+proof fn followers_agree(
+  now: Auditor,
+  was: Auditor,
+  before: [Header],
+  after: [Header],
+  position: Int,
+  seen: [Header],
+) {
+  require never_collide(seen, seen), is_among(was.history.headers, seen), follows(now, was, seen)
+  require is_valid(before, position, was.latest.hash), is_among(before, seen)
+  require is_valid(after, position, now.latest.hash), is_among(after, seen)
+  claim before[before.size - 1] == after[after.size - 1]
+
+  hash_fixes_header(before[0], was.history.headers[0], was.latest.hash)
+  descends(before, 0, before.size - 1)
+  hash_fixes_header(after[0], now.history.headers[0], now.latest.hash)
+  chain = AnyChain { headers: after }
+  prove leads_into(chain.headers, was, seen) and touches(chain.headers, now.history.headers)
+  history_fixes_each_entry(was, before, after, position, seen)
+}
