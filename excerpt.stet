@@ -173,6 +173,9 @@ internal fn Excerpt.to_proof(self, first: Int, last: Int) -> Proof fails BadExce
     if @stands_for(whole.headers, first, last) { succeeds and result == whole }
   }
 
+  // The sizes are stated separately, since only short clauses remove guards in an importer's build.
+  claim if succeeds { 0 < @contents.size <= result.headers.size }
+
   end = @chain.headers.last() else fail :bad_chain(:empty)
   if end.position != last or not 0 <= first <= last or @contents.size - 1 != last - first {
     fail :wrong_stretch(@contents.size, end.position)
@@ -196,9 +199,8 @@ internal fn Excerpt.to_proof(self, first: Int, last: Int) -> Proof fails BadExce
 fn Excerpt.rebuild(self, first: Position, last: Position) -> List<Header> fails BadExcerpt {
   require first <= last and @contents.size - 1 == last - first
   claim succeeds == (@earlier_hashes.size == links.targets_before(first, last).size)
-  claim if succeeds {
-    result.size == @contents.size and @are_rebuilt(result, first, last)
-  }
+  claim if succeeds { result.size == @contents.size }
+  claim if succeeds { @are_rebuilt(result, first, last) }
 
   earlier = links.targets_before(first, last)
   if @earlier_hashes.size != earlier.size { fail :wrong_hash_count }

@@ -27,7 +27,7 @@ expect_releasable() {
 # This makes every call that an auditor has, on input that could be anything.
 cat >src/audit.stet <<'END'
 import json
-import audit/skiplog { Auditor, Hash, Proof }
+import audit/skiplog { Auditor, Excerpt, Hash, Proof }
 
 pub fn audit(sent: Str, published: Str, position: Int) -> Bool {
   chain = json.decode<Proof>(sent)
@@ -42,6 +42,20 @@ pub fn audit(sent: Str, published: Str, position: Int) -> Bool {
   Console.print("{json.encode(auditor.history)} {checked.payload_hash()}")
   auditor.verify(chain, position).earlier() == checked.later() and checked.has_payload(sent)
 }
+
+pub fn read_period(sent: Str, published: Str, first: Int, last: Int) -> Bool {
+  excerpt = json.decode<Excerpt>(sent)
+  trusted = Hash.read(published) else return false
+  var auditor = Auditor.new(excerpt.chain, trusted)
+  news = auditor.catch_up(excerpt, trusted) catch reason {
+    Console.print("{reason}")
+    return false
+  }
+
+  checked = excerpt.verify(first, last, trusted)
+  auditor.verify_excerpt(excerpt, first, last).withheld() == news.withheld()
+    and checked.entries.any(entry => entry.has_payload(sent))
+}
 END
 
 expect_releasable "an auditor that must not panic" <<'END'
@@ -50,8 +64,10 @@ must not panic
 import ./audit
 
 fn main() {
-  [sent, published, position] = Env.args() else { return }
-  _ = audit.audit(sent.text(), published.text(), position.to_int() else return)
+  [sent, published, position, end] = Env.args() else { return }
+  first = position.to_int() else return
+  _ = audit.audit(sent.text(), published.text(), first)
+  _ = audit.read_period(sent.text(), published.text(), first, end.to_int() else return)
 }
 END
 
@@ -71,6 +87,8 @@ fn main() {
   if log.payload(0) is none or log.hash(0) is none or log.header(0) is none { return }
   chain = log.build_proof(0, log.size() - 1) catch reason { return Console.print("{reason}") }
   _ = audit.audit(json.encode(chain), "{newest.hash}", 0)
+  excerpt = log.build_excerpt(0, 0, log.size() - 1, withhold: [0])
+  _ = audit.read_period(json.encode(excerpt), "{newest.hash}", 0, 0)
 }
 END
 
