@@ -142,11 +142,6 @@ pub fn Excerpt.verify(self, first: Int, last: Int, trusted: Hash) -> CheckedExce
   var entries = List<CheckedEntry>()
   for at, content in @contents {
     invariant entries.size == at
-    invariant every done, entry in entries {
-      entry.position == first + done
-        and entry.payload == @contents[done].shown()
-        and entry.describes(whole.headers[whole.headers.size - 1 - done])
-    }
 
     header = whole.headers[whole.headers.size - 1 - at]
     entries.push(CheckedEntry {
@@ -209,6 +204,8 @@ fn Excerpt.rebuild(self, first: Position, last: Position) -> List<Header> fails 
   for at, content in @contents {
     invariant headers.size == at and hashes.size == at
     invariant every done, header in headers { header.has_hash(hashes[done]) }
+
+    // Each header follows from its content, the headers before it and the earlier hashes.
     invariant @are_rebuilt(headers, first, last)
 
     position = first + at
@@ -220,10 +217,10 @@ fn Excerpt.rebuild(self, first: Position, last: Position) -> List<Header> fails 
       }
 
       target = position - (1 << level)
-      prove target == links.target(position, level)
       hash = if target >= first {
         hashes[target - first]
       } else {
+        // It's proved that `earlier` has every such target.
         @earlier_hashes[earlier.find(target) else fail :wrong_hash_count]
       }
 

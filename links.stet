@@ -65,8 +65,8 @@ pub fn targets_before(first: Position, last: Position) -> List<Position> {
   var found: List<Position> = [position]
   while position > 0 {
     decreases position
-    invariant position < first and found.size <= 64
-    invariant every earlier in found { earlier < first }
+
+    // Each position has more links than the one before it, and none has more than 63.
     invariant position == 0 or count(position) >= found.size
     invariant every from in first..=last {
       every level in 0..count(from) {

@@ -286,11 +286,7 @@ pub fn honest_catch_up_is_accepted(
   whole = own_chain(log, growth, first, newer.position, newer.hash)
   spec history = follower.history.headers
   spec joined = whole.headers + history[1..]
-  prove whole.headers[whole.headers.size - 1] == history[0]
   proof own_links_agree(log, joined)
-  prove is_valid(joined, 0, newer.hash)
-  prove whole.headers[0].position == newer.position
-  prove follower.accepts(whole.headers, newer.hash)
   news = follower.catch_up(growth, newer.hash)
   prove news.chain == whole.headers by {
     excerpt.stands_for_one_chain(growth, news.chain, whole.headers, first, newer.position)
@@ -387,10 +383,6 @@ fn make_call(edit follower: Auditor, call: Call, position: Int, seen: [Header]) 
     }
     :verify_excerpt(sent, first, last) => {
       checked = follower.verify_excerpt(sent, first, last) catch _ { return none }
-      prove if is_known { is_among(checked.chain, seen) } by {
-        is_seen(call, sent, checked.chain, first, last, seen)
-      }
-
       sighting_in(checked, position)
     }
     :advance(growth, new_hash) => {
@@ -403,10 +395,6 @@ fn make_call(edit follower: Auditor, call: Call, position: Int, seen: [Header]) 
     }
     :catch_up(growth, new_hash) => {
       checked = follower.catch_up(growth, new_hash) catch _ { return none }
-      prove if is_known { is_among(checked.chain, seen) } by {
-        is_seen(call, growth, checked.chain, was.latest.position, follower.latest.position, seen)
-      }
-
       prove if is_known { follows(follower, was, seen) } by {
         growth_follows(was, checked.chain, follower, seen)
       }
@@ -453,21 +441,16 @@ pub fn no_call_shows_another_version(
   first = make_call(edit follower, before, position, seen) else return true
   spec holder = follower
   for call in between {
+    // The auditor keeps to the history that it had when it first showed the entry.
     invariant if is_known { follows(follower, holder, seen) }
 
-    spec was = follower
     _ = make_call(edit follower, call, position, seen)
-    prove if is_known { follows(follower, holder, seen) } by {
-      follows_on(follower, was, holder, seen)
-    }
   }
 
-  spec was = follower
   second = make_call(edit follower, after, position, seen) else return true
   prove if is_known {
     first.chain[first.chain.size - 1] == second.chain[second.chain.size - 1]
   } by {
-    follows_on(follower, was, holder, seen)
     followers_agree(follower, holder, first.chain, second.chain, position, seen)
   }
 

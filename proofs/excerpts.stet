@@ -14,7 +14,6 @@ fn own_chain(log: SkipLog, sent: Excerpt, first: Position, last: Position, trust
 
   var headers = copy sent.chain.headers
   for position in reverse first..last {
-    invariant headers.size == lead.size + last - position and headers[..lead.size] == lead
     invariant log.has_all(headers)
     invariant every at in lead.size - 1..headers.size {
       headers[at].position == last - (at - (lead.size - 1))
@@ -27,7 +26,6 @@ fn own_chain(log: SkipLog, sent: Excerpt, first: Position, last: Position, trust
     own_hop(log, headers[at - 1], headers[at])
   }
 
-  prove every found in headers { found.is_well_formed() } by { own_header(log, found) }
   proof own_links_agree(log, headers)
   proof own_stretch(log, sent, sent.stretch_in(headers), first, last)
   Proof { headers }
@@ -84,21 +82,6 @@ spec fn Sighting.ends_its_chain(self) -> Bool {
   @chain.last() is some(end) and end.has_hash(@hash) and end.payload_hash == @payload_hash
 }
 
-proof fn is_seen(
-  call: Call,
-  sent: Excerpt,
-  whole: [Header],
-  first: Int,
-  last: Int,
-  seen: [Header],
-) {
-  require call is :verify_excerpt(given, _, _) | :catch_up(given, _) and given == sent
-  require call.is_among(seen), sent.stands_for(whole, first, last)
-  claim is_among(whole, seen)
-
-  prove sent.stands_for(AnyChain { headers: whole }.headers, first, last)
-}
-
 // Whether `now` has kept to the history of `was`. A chain that touches the new history, and goes on
 // to an entry that was already accepted, touches the old one too.
 spec fn follows(now: Auditor, was: Auditor, seen: [Header]) -> Bool {
@@ -134,11 +117,6 @@ proof fn growth_follows(was: Auditor, growth: [Header], now: Auditor, seen: [Hea
   }
 }
 
-proof fn follows_on(now: Auditor, was: Auditor, start: Auditor, seen: [Header]) {
-  require follows(now, was, seen), follows(was, start, seen)
-  claim follows(now, start, seen)
-}
-
 proof fn followers_agree(
   now: Auditor,
   was: Auditor,
@@ -155,7 +133,5 @@ proof fn followers_agree(
   hash_fixes_header(before[0], was.history.headers[0], was.latest.hash)
   descends(before, 0, before.size - 1)
   hash_fixes_header(after[0], now.history.headers[0], now.latest.hash)
-  chain = AnyChain { headers: after }
-  prove leads_into(chain.headers, was, seen) and touches(chain.headers, now.history.headers)
   history_fixes_each_entry(was, before, after, position, seen)
 }

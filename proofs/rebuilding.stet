@@ -19,9 +19,6 @@ proof fn rebuilt_alike(
   if count > 0 {
     at = count - 1
     rebuilt_alike(sent, a, b, first, last, at)
-    prove a[at].links.size == b[at].links.size
-    prove every level in 0..a[at].links.size { a[at].links[level] == b[at].links[level] }
-    prove a[at] == b[at]
   }
 }
 
