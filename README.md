@@ -1,6 +1,6 @@
 # skiplog
 
-An authenticated skip log. It's an append-only log in which anyone who trusts one entry's hash can check that an older entry came before it, from a short chain of headers and without the log.
+An authenticated skip log. It's an append-only log in which anyone who trusts one entry's hash can check that an older entry came before it, from a short chain of headers and without the log. They can also check an excerpt, which is a whole stretch of entries with nothing left out.
 
 Entry n links back to n − 2^k, for each k from zero up to the number of trailing zero bits in n. So entry 12 links to 11, 10 and 8, and entry 0 links to nothing. Each link carries the hash of the entry that it names.
 
@@ -32,7 +32,43 @@ fn main() {
 }
 ```
 
-demo/main.stet is a longer example. `stet build demo/main.stet -o tmp/demo` builds it as tmp/demo.
+To read a period, or everything since they last looked, an auditor asks for an excerpt.
+
+```stet
+import json
+import audit/skiplog { Auditor, Excerpt, SkipLog }
+
+fn main() {
+  var trail = SkipLog.new()
+  _ = trail.append("ann signed in")
+  _ = trail.append("ann read bo's medical record")
+  _ = trail.append("ann exported the payroll")
+  published = trail.append("ann signed out")
+  var auditor = Auditor.new(trail.build_proof(0, 3), published.hash)
+
+  // The operator sends entries 0 to 2 against entry 3, and withholds the payload of entry 1.
+  sent = json.encode(trail.build_excerpt(0, 2, 3, withhold: [1]))
+
+  // The auditor names the stretch that they asked for. A bad excerpt fails with a BadExcerpt.
+  period = auditor.verify_excerpt(json.decode<Excerpt>(sent), 0, 2)
+  for entry in period.entries {
+    if entry.payload is some(bytes) { Console.print("{entry.position}: {bytes.utf8_lossy()}") }
+  }
+
+  Console.print("withheld: {period.withheld()}")  // withheld: [1]
+
+  // A payload that's disclosed later can be tested against its entry.
+  Console.print("{period.entries[1].has_payload("ann read bo's medical record")}")  // true
+
+  // To catch up, ask for the excerpt from the auditor's latest entry to the newly published one.
+  newer = trail.append("bo signed in")
+  growth = trail.build_excerpt(auditor.latest.position, newer.position, newer.position)
+  news = auditor.catch_up(growth, newer.hash)
+  Console.print("new: {news.entries.map(entry => entry.position)}")  // new: [4]
+}
+```
+
+demo/main.stet is a longer example of proofs. `stet build demo/main.stet -o tmp/demo` builds it as tmp/demo.
 
 | Call | What it does |
 |-|-|
@@ -45,18 +81,31 @@ demo/main.stet is a longer example. `stet build demo/main.stet -o tmp/demo` buil
 | `Auditor.new(proof, hash)` | Starts to follow a log, from a proof that goes back to entry 0. |
 | `auditor.advance(proof, hash)` | Moves on to a newer entry, given a proof from `auditor.latest` to it. |
 | `auditor.verify(proof, i)` | Checks a proof against `auditor.latest`. |
+| `log.build_excerpt(a, b, j, withhold)` | Returns entries a to b, both included, for someone who trusts j's hash. It fails with `NoProof` unless a ≤ b ≤ j and all are in the log. `withhold` is an optional list of positions. |
+| `excerpt.verify(a, b, hash)` | Checks that an excerpt is exactly a to b, against the trusted hash of j, and returns a `CheckedExcerpt`. |
+| `period.later`, `entries`, `withheld()` | A `CheckedExcerpt` gives j's position and hash, the entries from the oldest on, and the positions that were withheld. |
+| `entry.position`, `hash`, `payload_hash`, `payload` | Read a `CheckedEntry`. Its `payload` is none if it was withheld. |
+| `entry.has_payload(bytes)` | Says whether that's what the entry holds, even if it was withheld. |
+| `auditor.verify_excerpt(excerpt, a, b)` | Checks an excerpt against `auditor.latest`. |
+| `auditor.catch_up(excerpt, hash)` | Moves on to a newer entry, given an excerpt from `auditor.latest` to it. Returns a `CheckedExcerpt` of the entries after the old `latest`, which may be none. |
 
 **Use an Auditor if the operator might cheat.** `verify` alone shows that an old entry precedes a new one, but a new entry's long link could still jump over it to a rewritten past. An Auditor keeps at most 64 headers, and compares every such link with them. To resume later, save `auditor.history` and `auditor.latest.hash`, and pass them to `Auditor.new`.
 
 **Check every proof against the hash that you trust, and not against one that a check returned.** If the operator cheats, the hash in `checked.earlier()` can vouch for another past. Say that entry 8's long link names a forged entry 4. The chain 8, 4 shows the forgery. The chain 8, 7 passes too, and against the hash of 7 that it returns, the chain 7, 6, 4 shows the real entry. Against the hash of 8, the whole chain 8, 7, 6, 4 is refused.
 
-**A `Checked` says only that some check passed.** If one is handed to you, compare `later().hash` with the hash that you trust, and `earlier().position` with the entry that you asked about.
+**A `Checked` says only that some check passed.** If one is handed to you, compare `later().hash` with the hash that you trust, and `earlier().position` with the entry that you asked about. Likewise, compare a `CheckedExcerpt`'s `later.hash`, and its entries' positions.
 
 **A proof doesn't keep payloads secret.** Their hashes aren't salted, so whoever has a proof can test a guess at any entry in it. Put random bytes in a payload that mustn't be guessed.
 
+**A withheld payload can still be guessed from its hash,** in the same way. The hash also shows which entries have equal payloads.
+
+**An excerpt passes whatever is withheld,** and anyone who relays it can withhold more. So look at `withheld()`, and ask for what you need.
+
 The log is kept in memory, and a million short entries take under 200 MB. Appending the same payloads again rebuilds it with the same hashes. In an optimized build those million appends take under a second. In a development build, such as `stet run` makes, Stet's `idmap` checks itself on every append. There 40,000 entries take a second, and twice as many take four times as long.
 
-A program that imports the package can say `must terminate`, and one that only checks proofs or runs an Auditor can say `must not panic`. Stet refuses that line in a program that calls a SkipLog's `append`, `header` or `build_proof`, because it doesn't use the package's proofs there. Write `claim never panics` in the calling function instead, and Stet can prove that.
+In an optimized build, an excerpt of a million short entries is built and checked in about 1.5 seconds, and catching up by it takes about 3. An excerpt of 1,000 entries from the middle is 53 KB of JSON.
+
+A program that imports the package can say `must terminate`, and one that only checks proofs or excerpts, or runs an Auditor, can say `must not panic`. Stet refuses that line in a program that calls a SkipLog's `append`, `header`, `build_proof` or `build_excerpt`, because it doesn't use the package's proofs there. Write `claim never panics` in the calling function instead, and Stet can prove that.
 
 ## Hashes
 Both are SHA-256. A position is 8 bytes, big-endian, and links go from the nearest to the farthest.
@@ -65,6 +114,12 @@ Both are SHA-256. A position is 8 bytes, big-endian, and links go from the neare
     entry hash   = SHA-256(0x01, position, payload hash, and for each link its position and hash)
 
 A `Proof`, `Header` or `Link` can be sent as JSON, where a hash is 64 hex digits. `Hash.read(text)` reads one such hash. Stet marks its SHA-256 module as experimental, since no cryptographer has reviewed it.
+
+An `Excerpt` can be sent as JSON too, with its payloads in base64:
+
+    {"chain": PROOF, "earlier_hashes": [HASH, …], "contents": [{"payload": "ZTU="}, {"withheld": HASH}, …]}
+
+`chain` is the proof from b to j, and `earlier_hashes` has the hash of each entry before a that the stretch links to, nearest first. From these the check rebuilds the header of every entry from a to b. It continues the chain through all of them, and checks the result as a proof.
 
 ## What's proved
 - Every entry has exactly the links described above, and each one finds its entry and carries that entry's hash.
@@ -79,18 +134,27 @@ A `Proof`, `Header` or `Link` can be sent as JSON, where a hash is 64 hex digits
 - An Auditor can start at any entry of an honest log, and then accepts that log's proof from `latest` to any later entry, every time.
 - An Auditor advances exactly when the new chain leads to its latest entry and, joined to the history that it kept, passes the check. It never moves backward, and a refusal changes nothing.
 - Barring a collision, nobody can swap an entry under an Auditor. If `auditor.verify` shows entry i, then after any number of calls to `advance`, accepted or refused, it never shows another hash or payload hash for i. That holds even if the operator made up every header.
+- An excerpt is built exactly when a ≤ b ≤ j and all are in the log. Besides its payloads, it has at most 2·⌈log2(j − b + 1)⌉ + 1 headers and 64 hashes. Just the entries that were named are withheld, and each carries only its payload's hash.
+- Every excerpt that an honest log builds passes against j's hash, whatever is withheld.
+- An excerpt passes exactly when it has one content for each entry from a to b and one hash for each of the earlier positions worked out from a and b, rebuilds to the header that its chain ends with, and the continued chain passes the check of a proof. So no two of its links give one entry different hashes. `auditor.verify_excerpt` is the same check, against `auditor.latest`.
+- Barring a collision, an excerpt that passes against one of a log's hashes shows exactly that log's entries a to b, in order, with their real hashes, and each with its true payload or none. `has_payload` is true for an entry's payload and no other, and `withheld()` has just the positions that show none.
+- Every entry of a `CheckedExcerpt`, whichever function made it, has a header in a chain that passes the check against `later.hash`.
+- An Auditor catches up exactly when the excerpt runs from its latest entry to the new one, and `advance` would accept the continued chain. It returns the excerpt's entries apart from the first, and a refusal changes nothing. An Auditor that follows an honest log always catches up by that log's excerpt.
+- Barring a collision, and even if the operator made up every header, excerpts and proofs that pass against one hash never show two versions of an entry. Nor do any two calls on one Auditor, whatever calls come between them.
 - None of the calls in the table can panic or loop forever, whatever it's given.
 
 ## Where the proofs stop
 - They take Stet's own SHA-256 and `idmap` as correct, and don't cover running out of memory.
 - They start from a hash that you trust, and can't tell where it came from. An operator could give two auditors the hashes of two different logs, so auditors should compare theirs.
-- Against a cheating operator, they cover the proofs that are checked against one hash, or by one Auditor. They don't extend to a hash that a check returned, as explained above.
+- Against a cheating operator, they cover the proofs and excerpts that are checked against one hash, or by one Auditor. They don't extend to a hash that a check returned, as explained above.
 - An Auditor that accepts a hash hasn't seen the whole log. The operator may be hiding a bad link, or be unable to prove some entry. It just can't show that Auditor two versions of one.
 
 ## What's only tested
-- That an importer can't build, edit or decode a `Checked` or an `Auditor`. The compiler enforces that, and test/misuse.sh expects it to refuse each attempt.
+- That an importer can't build, edit or decode a `Checked`, a `CheckedExcerpt`, a `CheckedEntry` or an `Auditor`. The compiler enforces that, and test/misuse.sh expects it to refuse each attempt.
 - That an importer can say `must terminate` and `must not panic`, as described above. slow/strict.sh tries both. It takes over a minute, so run it by hand after a change.
 - That an Auditor never accepts a link that contradicts one that it accepted earlier. The proofs cover the entries that it shows.
-- That a proof between two entries stays the same as the log grows.
+- That a proof or an excerpt stays the same as the log grows.
+- That an excerpt has no earlier hash that its stretch doesn't link to, and that `withheld()` is in order.
+- That an Auditor that caught up equals one that advanced by the log's proof.
 - The JSON and hex forms, and which reason and message a failure gives.
-- The hashes are also compared with values from Python's hashlib, and test/large.sh runs a million entries. The times and memory above were measured by hand.
+- The hashes are also compared with values from Python's hashlib, and test/large.sh runs a million entries, with limits on an excerpt's size and time. The times and memory above were measured by hand.
