@@ -1,7 +1,7 @@
 # Notes
 
 ## Open questions about the spec
-None.
+- Should a stored proof or excerpt be refused when it and the fresh proof each pass, but their links give one entry two hashes? The ticket doesn't list that refusal. Without it, a cheating operator could show one Auditor two versions of an entry, against rules 6 and 8. So it's refused, just as the whole chain would be if it were sent in one piece. An honest log never meets this.
 
 ## Rules that must always hold
 1. Entry n links back to exactly n − 2^k, for each k from zero up to the number of trailing zero bits in n, and each link carries the hash of the entry that it names.
@@ -13,6 +13,8 @@ None.
 7. An excerpt that passes against a log's hash shows me exactly that log's entries a to b, in order, each with its true payload or marked as withheld.
 8. Even if the operator cheats, excerpts and proofs never show me two versions of one entry, against one hash or under one Auditor.
 9. Every excerpt that an honest log builds passes, whatever is withheld.
+10. Whatever an honest log built for me, I can check later with that log's fresh proof, however far my Auditor has followed it since.
+11. Checking a stored proof or excerpt never changes my Auditor, whether it passes or not.
 
 ## Other rules
 - A payload can be any bytes, including none, and equal payloads make separate entries.
@@ -26,4 +28,6 @@ None.
 - Positions to withhold may come in any order. Repeats, and positions outside the stretch, are ignored.
 - An excerpt passes only as the very stretch that was asked for, and not as a part of a wider one.
 - An Auditor catches up only by an excerpt that runs from its latest entry to the newly trusted one, and gets the entries after the old latest. A refusal changes nothing.
+- An Auditor checks a stored proof or excerpt that was built against any entry j up to its latest, given a fresh proof from j to its latest. It needn't have stopped at j. The result is the one that the stored one gives against j's hash, and the time is in proportion to the size of the two.
+- A stored proof or excerpt is refused if the fresh proof doesn't pass against the latest entry or ends anywhere but at j, if the stored one doesn't pass against that entry, or if the two contradict each other. The reason says which. j is the entry that the stored one's first header names.
 - Appends may be slow in a development build.
