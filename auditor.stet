@@ -20,6 +20,25 @@ pub type Auditor {
     and @history.headers[0].position == @latest.position
   claim takes_longest_links(@history.headers) and @history.headers.size <= 64
 
+// Why a stored proof or excerpt was rejected.
+pub type BadStored =
+  // The fresh proof doesn't lead from `latest` to the entry that the stored one was built against.
+  | bad_fresh_proof(Rejection)
+  // The stored one doesn't pass against that entry.
+  | bad_stored_proof(Rejection)
+  // Each passes alone, but not as one chain, so the operator has cheated.
+  | contradiction(Rejection)
+
+pub BadStored is Shown {
+  fn text(self) -> Text {
+    match self {
+      :bad_fresh_proof(reason) => "the fresh proof is rejected: {reason}"
+      :bad_stored_proof(reason) => "the stored proof is rejected: {reason}"
+      :contradiction(reason) => "the fresh proof contradicts what was stored: {reason}"
+    }
+  }
+}
+
 // Starts from a trusted hash, and a proof from entry 0 to the entry that has it.
 pub fn Auditor.new(history: Proof, trusted: Hash) -> Auditor fails Rejection {
   claim succeeds == is_valid(history.headers, 0, trusted)
@@ -128,6 +147,34 @@ pub fn Auditor.verify_excerpt(self, sent: Excerpt, first: Int, last: Int) -> Che
   }
 
   sent.verify(first, last, @latest.hash)
+}
+
+// Checks a proof that was built against an older entry, given a fresh proof from that entry to
+// `latest`. The result names the older entry as its later one.
+pub fn Auditor.verify_stored(self, stored: Proof, earlier: Int, fresh: Proof) -> Checked
+    fails BadStored {
+  top = stored.headers.first() else fail :bad_stored_proof(:empty)
+  hash = @hash_shown_by(fresh, top.position)
+  checked = stored.verify(earlier, hash) catch reason { fail :bad_stored_proof(reason) }
+  @check_as_one_chain(fresh, stored, earlier)
+  checked
+}
+
+// Returns the hash of the entry that the fresh proof ends at, which has to be at this position.
+fn Auditor.hash_shown_by(self, fresh: Proof, position: Position) -> Hash fails BadStored {
+  claim if succeeds { fresh.headers.size > 0 }
+
+  checked = fresh.verify(position, @latest.hash) catch reason { fail :bad_fresh_proof(reason) }
+  checked.earlier().hash
+}
+
+// It isn't enough that each passes alone. A long link in the fresh proof could jump over the entry
+// where they meet, to another past than the stored one has, and `verify` would show that one too.
+fn Auditor.check_as_one_chain(self, fresh: Proof, stored: Proof, earlier: Int) fails BadStored {
+  require fresh.headers.size > 0
+
+  whole = Proof { headers: fresh.headers[..fresh.headers.size - 1] + stored.headers }
+  _ = @verify(whole, earlier) catch reason { fail :contradiction(reason) }
 }
 
 // Keeps the headers that are reached by always taking the longest link. Links never cross, so every

@@ -332,3 +332,83 @@ test "however an operator tangles two logs, excerpts and proofs show the same en
     }
   }
 }
+
+test "a stored proof is checked after the auditor has moved on" {
+  log = short_log()
+  auditor = auditor_at(log, 12)
+  stored = log.build_proof(2, 6)
+  fresh = log.build_proof(6, 12)
+  checked = auditor.verify_stored(stored, 2, fresh)
+  expect checked.earlier() == Link { position: 2, hash: hash_at(log, 2) }
+  expect checked.later() == Link { position: 6, hash: hash_at(log, 6) }
+  expect checked.has_payload("e2")
+  expect auditor.verify_stored(stored, 3, fresh) fails :bad_stored_proof(:wrong_end(2))
+  expect auditor.verify(stored, 2) fails :untrusted_start
+  expect auditor == auditor_at(log, 12)
+}
+
+test "every stored proof gives what it did against its own entry, however far the log has grown" {
+  log = short_log(18)
+  latest = each(0..18)
+  auditor = auditor_at(log, latest)
+  for later in 0..=latest {
+    for earlier in 0..=later {
+      stored = short_log(later + 1).build_proof(earlier, later)
+      checked = auditor.verify_stored(stored, earlier, log.build_proof(later, latest))
+      expect checked.earlier() == Link { position: earlier, hash: hash_at(log, earlier) }
+      expect checked.later() == Link { position: later, hash: hash_at(log, later) }
+      expect checked.has_payload("e{earlier}")
+    }
+  }
+}
+
+test "a stored proof needs a fresh one from its own entry to the latest" {
+  log = short_log()
+  auditor = auditor_at(log, 12)
+  stored = log.build_proof(3, 9)
+  (fresh, reason) = each(
+    (log.build_proof(8, 12), Rejection.wrong_end(8)),
+    (log.build_proof(10, 12), Rejection.wrong_end(10)),
+    (log.build_proof(9, 11), Rejection.untrusted_start),
+    (chain_of(log, [12, 9]), Rejection.unlisted_hop(12, 9)),
+    (chain_of(log, []), Rejection.empty),
+  )
+
+  expect auditor.verify_stored(stored, 3, fresh) fails BadStored.bad_fresh_proof(reason)
+}
+
+test "a stored proof is refused if it's empty, or from another log" {
+  log = short_log()
+  other = short_log(prefix: "x")
+  auditor = auditor_at(log, 12)
+  fresh = log.build_proof(9, 12)
+  expect auditor.verify_stored(chain_of(log, []), 9, fresh) fails :bad_stored_proof(:empty)
+
+  stored = other.build_proof(3, 9)
+  expect auditor.verify_stored(stored, 3, fresh) fails :bad_stored_proof(:untrusted_start)
+  expect auditor.verify_stored(stored, 3, other.build_proof(9, 12)) fails :bad_fresh_proof(
+    :untrusted_start
+  )
+}
+
+test "a stored proof can't show another version of an entry than the auditor does" {
+  headers = two_faced_headers(8, 2)
+  forged_4 = Header { ..headers[4], payload_hash: hash_payload("forged") }
+  auditor = Auditor.new(Proof { headers: [headers[8], headers[0]] }, headers[8].hash())
+  expect auditor.verify(Proof { headers: [headers[8], forged_4] }, 4).has_payload("forged")
+
+  // Nothing in either proof gives it away.
+  fresh = Proof { headers: [headers[8], headers[7]] }
+  stored = short_log().build_proof(4, 7)
+  expect stored.verify(4, auditor.verify(fresh, 7).earlier().hash).has_payload("e4")
+  expect auditor.verify_stored(stored, 4, fresh) fails :contradiction(:conflicting_links(4))
+}
+
+test "each refusal of what was stored says which part is wrong" {
+  expect "{BadStored.bad_fresh_proof(:empty)}"
+    == "the fresh proof is rejected: the proof has no headers"
+  expect "{BadStored.bad_stored_proof(:empty)}"
+    == "the stored proof is rejected: the proof has no headers"
+  expect "{BadStored.contradiction(:conflicting_links(4))}"
+    == "the fresh proof contradicts what was stored: links to entry 4 carry different hashes"
+}

@@ -14,10 +14,10 @@ pub fn log_of(size: Size, forged_at: Int? = none) -> SkipLog {
   log
 }
 
-// Returns a log of "e0", "e1" and so on.
-pub fn short_log(size: Size = 13) -> SkipLog {
+// Returns a log of "e0", "e1" and so on, or the same with another prefix.
+pub fn short_log(size: Size = 13, prefix: Str = "e") -> SkipLog {
   var log = SkipLog.new()
-  for position in 0..size { _ = log.append("e{position}") }
+  for position in 0..size { _ = log.append("{prefix}{position}") }
   log
 }
 

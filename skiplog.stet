@@ -33,3 +33,4 @@ pub type CheckedExcerpt = excerpt.CheckedExcerpt
 pub type CheckedEntry = excerpt.CheckedEntry
 pub type BadExcerpt = excerpt.BadExcerpt
 pub type Auditor = auditor.Auditor
+pub type BadStored = auditor.BadStored
