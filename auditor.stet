@@ -26,6 +26,7 @@ pub type BadStored =
   | bad_fresh_proof(Rejection)
   // The stored one doesn't pass against that entry.
   | bad_stored_proof(Rejection)
+  | bad_stored_excerpt(BadExcerpt)
   // Each passes alone, but not as one chain, so the operator has cheated.
   | contradiction(Rejection)
 
@@ -34,6 +35,7 @@ pub BadStored is Shown {
     match self {
       :bad_fresh_proof(reason) => "the fresh proof is rejected: {reason}"
       :bad_stored_proof(reason) => "the stored proof is rejected: {reason}"
+      :bad_stored_excerpt(reason) => "the stored excerpt is rejected: {reason}"
       :contradiction(reason) => "the fresh proof contradicts what was stored: {reason}"
     }
   }
@@ -157,6 +159,23 @@ pub fn Auditor.verify_stored(self, stored: Proof, earlier: Int, fresh: Proof) ->
   hash = @hash_shown_by(fresh, top.position)
   checked = stored.verify(earlier, hash) catch reason { fail :bad_stored_proof(reason) }
   @check_as_one_chain(fresh, stored, earlier)
+  checked
+}
+
+// Checks an excerpt that was built against an older entry, given a fresh proof from that entry to
+// `latest`. The result names the older entry as its later one.
+pub fn Auditor.verify_stored_excerpt(
+  self,
+  stored: Excerpt,
+  first: Int,
+  last: Int,
+  fresh: Proof,
+) -> CheckedExcerpt fails BadStored {
+  top = stored.chain.headers.first() else fail :bad_stored_excerpt(:bad_chain(:empty))
+  hash = @hash_shown_by(fresh, top.position)
+  checked = stored.verify(first, last, hash) catch reason { fail :bad_stored_excerpt(reason) }
+  whole = stored.to_proof(first, last) catch reason { fail :bad_stored_excerpt(reason) }
+  @check_as_one_chain(fresh, whole, first)
   checked
 }
 

@@ -1,3 +1,4 @@
+import json
 import random
 import ./excerpt { Content }
 import ./header { hash_payload }
@@ -362,10 +363,11 @@ test "every stored proof gives what it did against its own entry, however far th
   }
 }
 
-test "a stored proof needs a fresh one from its own entry to the latest" {
+test "a stored proof or excerpt needs a fresh proof from its own entry to the latest" {
   log = short_log()
   auditor = auditor_at(log, 12)
   stored = log.build_proof(3, 9)
+  period = log.build_excerpt(3, 5, 9, withhold: [4])
   (fresh, reason) = each(
     (log.build_proof(8, 12), Rejection.wrong_end(8)),
     (log.build_proof(10, 12), Rejection.wrong_end(10)),
@@ -375,6 +377,7 @@ test "a stored proof needs a fresh one from its own entry to the latest" {
   )
 
   expect auditor.verify_stored(stored, 3, fresh) fails BadStored.bad_fresh_proof(reason)
+  expect auditor.verify_stored_excerpt(period, 3, 5, fresh) fails BadStored.bad_fresh_proof(reason)
 }
 
 test "a stored proof is refused if it's empty, or from another log" {
@@ -404,11 +407,122 @@ test "a stored proof can't show another version of an entry than the auditor doe
   expect auditor.verify_stored(stored, 4, fresh) fails :contradiction(:conflicting_links(4))
 }
 
+fn expect_same(a: CheckedExcerpt, b: CheckedExcerpt) {
+  expect a.later == b.later
+  expect a.entries.map(entry => (entry.position, entry.hash, entry.payload_hash, entry.payload))
+    == b.entries.map(entry => (entry.position, entry.hash, entry.payload_hash, entry.payload))
+}
+
+test "a stored excerpt is checked however far the auditor has moved on" {
+  var log = short_log(), auditor = auditor_at(log, 12)
+  stored = json.decode<Excerpt>(json.encode(log.build_excerpt(3, 5, 9, withhold: [4])))
+  checked = auditor.verify_stored_excerpt(stored, 3, 5, log.build_proof(9, 12))
+  expect texts(checked) == ["e3", "?", "e5"] and checked.withheld() == [4]
+  expect checked.later.position == 9
+  expect "{checked.later.hash}"
+    == "3d5122ffe5e34f7c53f9ea3a32c16c60ce59878f37889df8da385441ec0f85d2"
+  expect auditor == auditor_at(log, 12)
+
+  for position in 13..113 { _ = log.append("e{position}") }
+  auditor.advance(log.build_proof(12, 112), hash_at(log, 112))
+  expect_same(auditor.verify_stored_excerpt(stored, 3, 5, log.build_proof(9, 112)), checked)
+}
+
+test "a stored excerpt can be against the latest entry" {
+  log = short_log()
+  auditor = auditor_at(log, 12)
+  stored = log.build_excerpt(5, 9, 12)
+  expect_same(
+    auditor.verify_stored_excerpt(stored, 5, 9, log.build_proof(12, 12)),
+    auditor.verify_excerpt(stored, 5, 9),
+  )
+}
+
+test "every stored excerpt gives what it did against its own entry" {
+  log = short_log()
+  latest = each(0..13)
+  auditor = auditor_at(log, latest)
+  for later in 0..=latest {
+    fresh = log.build_proof(later, latest)
+    for last in 0..=later {
+      for first in 0..=last {
+        stored = log.build_excerpt(first, last, later, withhold: [1, 4, 5])
+        expect_same(
+          auditor.verify_stored_excerpt(stored, first, last, fresh),
+          stored.verify(first, last, hash_at(log, later)),
+        )
+      }
+    }
+  }
+}
+
+test "a stored excerpt is refused if it's altered, or isn't the stretch asked for" {
+  log = short_log()
+  auditor = auditor_at(log, 12)
+  fresh = log.build_proof(9, 12)
+  var stored = log.build_excerpt(3, 5, 9, withhold: [4])
+  expect auditor.verify_stored_excerpt(stored, 3, 6, fresh) fails :bad_stored_excerpt(
+    :wrong_stretch(3, 5)
+  )
+
+  stored.contents[0] = :payload(copy "E3".bytes)
+  expect auditor.verify_stored_excerpt(stored, 3, 5, fresh) fails :bad_stored_excerpt(:altered)
+
+  stored.chain.headers.clear()
+  expect auditor.verify_stored_excerpt(stored, 3, 5, fresh) fails :bad_stored_excerpt(
+    :bad_chain(:empty)
+  )
+}
+
+test "a stored excerpt is refused if it's from another log" {
+  log = short_log()
+  other = short_log(prefix: "x")
+  auditor = auditor_at(log, 12)
+  stored = other.build_excerpt(3, 5, 9)
+  expect auditor.verify_stored_excerpt(
+    stored,
+    3,
+    5,
+    log.build_proof(9, 12),
+  ) fails :bad_stored_excerpt(:bad_chain(:untrusted_start))
+  expect auditor.verify_stored_excerpt(
+    stored,
+    3,
+    5,
+    other.build_proof(9, 12),
+  ) fails :bad_fresh_proof(:untrusted_start)
+}
+
+test "an auditor refuses what was built against a newer entry, and stays where it is" {
+  log = short_log()
+  auditor = auditor_at(log, 6)
+  stored = log.build_excerpt(3, 5, 9, withhold: [4])
+  fresh = log.build_proof(9, 12)
+  expect auditor.verify_stored_excerpt(stored, 3, 5, fresh) fails :bad_fresh_proof(:untrusted_start)
+  expect auditor.verify_stored(stored.chain, 5, fresh) fails :bad_fresh_proof(:untrusted_start)
+  expect auditor == auditor_at(log, 6)
+}
+
+test "a stored excerpt's stretch can't show another version of an entry than the auditor does" {
+  headers = two_faced_headers(8, 2)
+  auditor = Auditor.new(Proof { headers: [headers[8], headers[0]] }, headers[8].hash())
+  fresh = Proof { headers: [headers[8], headers[7]] }
+  stored = short_log().build_excerpt(4, 7, 7)
+
+  // The excerpt's own chain doesn't give it away. Only the headers that are rebuilt do.
+  expect auditor.verify_stored(stored.chain, 7, fresh).has_payload("e7")
+  expect auditor.verify_stored_excerpt(stored, 4, 7, fresh) fails :contradiction(
+    :conflicting_links(4)
+  )
+}
+
 test "each refusal of what was stored says which part is wrong" {
   expect "{BadStored.bad_fresh_proof(:empty)}"
     == "the fresh proof is rejected: the proof has no headers"
   expect "{BadStored.bad_stored_proof(:empty)}"
     == "the stored proof is rejected: the proof has no headers"
+  expect "{BadStored.bad_stored_excerpt(:altered)}"
+    == "the stored excerpt is rejected: {BadExcerpt.altered}"
   expect "{BadStored.contradiction(:conflicting_links(4))}"
     == "the fresh proof contradicts what was stored: links to entry 4 carry different hashes"
 }
