@@ -526,3 +526,63 @@ test "each refusal of what was stored says which part is wrong" {
   expect "{BadStored.contradiction(:conflicting_links(4))}"
     == "the fresh proof contradicts what was stored: links to entry 4 carry different hashes"
 }
+
+test "however an operator tangles two logs, what was stored shows the same entries" (seed: u64) {
+  var rng = random.new(seed), shown = Map<Position, Hash>()
+  entries = tangled_log(9, edit rng)
+  var auditor = Auditor.new(Proof { headers: [entries[0][0]] }, entries[0][0].hash())
+  for position in 1..entries.size {
+    if rng.below(2) == 0 { continue }
+    for offered in entries[position] {
+      for growth in all_chains(entries, offered, auditor.latest.position) {
+        auditor.advance(growth, offered.hash()) catch _ {}
+      }
+    }
+
+    // Each chain is cut in two at any of its headers. The stored part has to pass exactly when the
+    // whole would have.
+    for chain in all_chains(entries, auditor.history.headers[0], 0) {
+      cut = rng.below(chain.headers.size)
+      fresh = Proof { headers: chain.headers[..cut + 1] }
+      stored = Proof { headers: chain.headers[cut..] }
+      last = chain.headers[chain.headers.size - 1].position
+      entry = auditor.verify(chain, last).earlier() catch _ {
+        expect auditor.verify_stored(stored, last, fresh) fails _
+        continue
+      }
+
+      expect auditor.verify_stored(stored, last, fresh).earlier() == entry
+      expect shown.get_or_insert(last, entry.hash) == entry.hash
+
+      first = rng.below(last + 1)
+      period = tangled_excerpt(entries, stored, first)
+      direct = auditor.verify_excerpt(tangled_excerpt(entries, chain, first), first, last) catch _ {
+        expect auditor.verify_stored_excerpt(period, first, last, fresh) fails _
+        continue
+      }
+
+      expect_one_version(direct, edit shown)
+      expect_one_version(auditor.verify_stored_excerpt(period, first, last, fresh), edit shown)
+    }
+  }
+}
+
+test "a made-up proof or excerpt is refused, whether it's the stored or the fresh one" (
+  chain: Proof,
+  period: Excerpt,
+  first: Int,
+  last: Int,
+) {
+  log = short_log()
+  auditor = auditor_at(log, 12)
+  fresh = log.build_proof(9, 12)
+  expect auditor.verify_stored(chain, first, fresh) fails _
+  expect auditor.verify_stored_excerpt(period, first, last, fresh) fails _
+  expect auditor.verify_stored(log.build_proof(3, 9), 3, chain) fails :bad_fresh_proof(_)
+  expect auditor.verify_stored_excerpt(
+    log.build_excerpt(3, 5, 9),
+    3,
+    5,
+    chain,
+  ) fails :bad_fresh_proof(_)
+}
