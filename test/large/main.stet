@@ -28,6 +28,7 @@ fn main() {
 
   if auditor.history.headers.size != 2 { panic("the auditor kept more than it needs") }
   check_excerpts(log)
+  check_stored_excerpt(log)
 }
 
 // These read only the first million entries.
@@ -52,6 +53,21 @@ fn check_excerpts(log: SkipLog) {
   withhold = List.filled_by(500_000, at => newest - 2 * at)
   half = auditor.verify_excerpt(log.build_excerpt(1, newest, newest, withhold), 1, newest)
   if half.withheld() != withhold.reversed() { panic("the wrong entries were withheld") }
+}
+
+fn check_stored_excerpt(log: SkipLog) {
+  newest = 999_999
+  trusted = log.hash(newest) else panic("entry {newest} is missing")
+  auditor = Auditor.new(log.build_proof(0, newest), trusted)
+  stored = log.build_excerpt(0, 899_999, 900_000)
+  fresh = log.build_proof(900_000, newest)
+
+  started = Clock.monotonic()
+  checked = auditor.verify_stored_excerpt(stored, 0, 899_999, fresh)
+  elapsed = Clock.monotonic() - started
+  if elapsed > 10s { panic("the stored excerpt took {elapsed}") }
+  if checked.later.hash != log.hash(900_000) { panic("the later entry is wrong") }
+  expect_entries(checked, 0, 899_999)
 }
 
 fn expect_entries(checked: CheckedExcerpt, first: Int, last: Int) {
