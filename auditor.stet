@@ -155,6 +155,19 @@ pub fn Auditor.verify_excerpt(self, sent: Excerpt, first: Int, last: Int) -> Che
 // `latest`. The result names the older entry as its later one.
 pub fn Auditor.verify_stored(self, stored: Proof, earlier: Int, fresh: Proof) -> Checked
     fails BadStored {
+  claim if succeeds {
+    @accepts_stored(stored.headers, earlier, fresh.headers, result.later().hash)
+  }
+
+  claim every hash: Hash {
+    if @accepts_stored(stored.headers, earlier, fresh.headers, hash) { succeeds }
+  }
+
+  // These are all that `Proof.verify` says of its own result.
+  claim if succeeds {
+    result.describes(stored.headers, result.later().hash) and result.earlier().position == earlier
+  }
+
   top = stored.headers.first() else fail :bad_stored_proof(:empty)
   hash = @hash_shown_by(fresh, top.position)
   checked = stored.verify(earlier, hash) catch reason { fail :bad_stored_proof(reason) }
@@ -171,6 +184,23 @@ pub fn Auditor.verify_stored_excerpt(
   last: Int,
   fresh: Proof,
 ) -> CheckedExcerpt fails BadStored {
+  // It passes exactly when it stands for a stored proof that does.
+  claim if succeeds {
+    stored.stands_for(result.chain, first, last)
+      and @accepts_stored(result.chain, first, fresh.headers, result.later.hash)
+  }
+
+  claim every whole: Proof {
+    every hash: Hash {
+      if stored.stands_for(whole.headers, first, last)
+          and @accepts_stored(whole.headers, first, fresh.headers, hash) {
+        succeeds
+      }
+    }
+  }
+
+  claim if succeeds { stored.shows(result, first, skipped: 0) }
+
   top = stored.chain.headers.first() else fail :bad_stored_excerpt(:bad_chain(:empty))
   hash = @hash_shown_by(fresh, top.position)
   checked = stored.verify(first, last, hash) catch reason { fail :bad_stored_excerpt(reason) }
@@ -181,6 +211,10 @@ pub fn Auditor.verify_stored_excerpt(
 
 // Returns the hash of the entry that the fresh proof ends at, which has to be at this position.
 fn Auditor.hash_shown_by(self, fresh: Proof, position: Position) -> Hash fails BadStored {
+  claim succeeds == is_valid(fresh.headers, position, @latest.hash)
+  claim if succeeds { fresh.headers[fresh.headers.size - 1].has_hash(result) }
+
+  // This follows from the above, but only a short claim can remove a caller's guard.
   claim if succeeds { fresh.headers.size > 0 }
 
   checked = fresh.verify(position, @latest.hash) catch reason { fail :bad_fresh_proof(reason) }
@@ -191,6 +225,7 @@ fn Auditor.hash_shown_by(self, fresh: Proof, position: Position) -> Hash fails B
 // where they meet, to another past than the stored one has, and `verify` would show that one too.
 fn Auditor.check_as_one_chain(self, fresh: Proof, stored: Proof, earlier: Int) fails BadStored {
   require fresh.headers.size > 0
+  claim succeeds == is_valid(joined(fresh.headers, stored.headers), earlier, @latest.hash)
 
   whole = Proof { headers: fresh.headers[..fresh.headers.size - 1] + stored.headers }
   _ = @verify(whole, earlier) catch reason { fail :contradiction(reason) }
@@ -235,6 +270,28 @@ pub spec fn Auditor.accepts(self, growth: [Header], new_hash: Hash) -> Bool {
   is_valid(growth, @latest.position, new_hash)
     and growth[growth.size - 1].has_hash(@latest.hash)
     and is_valid(growth + @history.headers[1..], 0, new_hash)
+}
+
+// Whether the fresh chain leads from `latest` to an entry with this hash, the stored chain leads on
+// from that entry, and the two also pass as one chain.
+pub spec fn Auditor.accepts_stored(
+  self,
+  stored: [Header],
+  earlier: Int,
+  fresh: [Header],
+  hash: Hash,
+) -> Bool {
+  is_valid(stored, earlier, hash)
+    and is_valid(fresh, stored[0].position, @latest.hash)
+    and fresh[fresh.size - 1].has_hash(hash)
+    and is_valid(joined(fresh, stored), earlier, @latest.hash)
+}
+
+// The two chains as one, with the header where they meet only once.
+pub spec fn joined(fresh: [Header], stored: [Header]) -> [Header] {
+  require fresh.size > 0
+
+  fresh[..fresh.size - 1] + stored
 }
 
 // Whether each hop uses its header's longest link.
