@@ -2,7 +2,7 @@
 // A law about an attacker supposes that the headers and payloads in question aren't a SHA-256
 // collision, which no proof can rule out.
 
-part proofs/chains, proofs/excerpts
+part proofs/chains, proofs/excerpts, proofs/stored
 
 import sha256
 import ./auditor { Auditor }
@@ -10,7 +10,7 @@ import ./excerpt { CheckedEntry, CheckedExcerpt, Excerpt }
 import ./header { Hash, Header, Link, hashed_bytes, is_payload_hash }
 import ./links { Position, is_link, links_never_cross }
 import ./log { SkipLog }
-import ./verifier { Proof, hop_is_a_link, is_chain, is_valid }
+import ./verifier { Checked, Proof, hop_is_a_link, is_chain, is_valid }
 
 spec fn collide(a: Header, b: Header) -> Bool {
   hashed_bytes(a) != hashed_bytes(b)
@@ -291,6 +291,58 @@ pub fn honest_catch_up_is_accepted(
   prove news.chain == whole.headers by {
     excerpt.stands_for_one_chain(growth, news.chain, whole.headers, first, newer.position)
   }
+}
+
+// Whether `log` could be `older` after some appends, which change no earlier entry.
+spec fn has_grown_from(log: SkipLog, older: SkipLog) -> Bool {
+  every position in 0..older.size() { log.header(position) == older.header(position) }
+}
+
+// A proof that an honest log built passes with that log's fresh proof, however far the log has
+// grown and the auditor has followed it.
+pub fn honest_stored_proofs_pass(
+  older: SkipLog,
+  log: SkipLog,
+  follower: Auditor,
+  earlier: Int,
+  later: Int,
+) -> Checked {
+  proved require has_grown_from(log, older), log.has_all(follower.history.headers)
+  proved require 0 <= earlier <= later < older.size(), later <= follower.latest.position
+  claim never panics
+  claim succeeds and result.later().position == later and result.later().hash == older.hash(later)
+
+  stored = older.build_proof(earlier, later)
+  fresh = log.build_proof(later, follower.latest.position)
+  spec hash = older.hash(later) else follower.latest.hash
+  proof own_chains_join(log, follower, stored.headers, earlier, fresh.headers, hash)
+  follower.verify_stored(stored, earlier, fresh)
+}
+
+// So does an excerpt, and it withholds just what the operator named.
+pub fn honest_stored_excerpts_pass(
+  older: SkipLog,
+  log: SkipLog,
+  follower: Auditor,
+  first: Int,
+  last: Int,
+  later: Link,
+  withhold: [Int],
+) -> CheckedExcerpt {
+  proved require has_grown_from(log, older), log.has_all(follower.history.headers)
+  proved require older.hash(later.position) == later.hash
+  proved require 0 <= first <= last <= later.position <= follower.latest.position
+  claim never panics
+  claim succeeds and result.later == later
+  claim if succeeds {
+    every entry in result.entries { (entry.payload is none) == withhold.has(entry.position) }
+  }
+
+  stored = older.build_excerpt(first, last, later.position, withhold)
+  fresh = log.build_proof(later.position, follower.latest.position)
+  whole = own_chain(older, stored, first, last, later.hash)
+  proof own_chains_join(log, follower, whole.headers, first, fresh.headers, later.hash)
+  follower.verify_stored_excerpt(stored, first, last, fresh)
 }
 
 // Even an operator who made up every header can't show two versions of an entry under one hash, by
