@@ -345,6 +345,49 @@ pub fn honest_stored_excerpts_pass(
   follower.verify_stored_excerpt(stored, first, last, fresh)
 }
 
+// A stored proof gives just what it would against the hash of its later entry.
+pub proof fn stored_proofs_give_the_usual_result(
+  follower: Auditor,
+  stored: Proof,
+  earlier: Int,
+  fresh: Proof,
+) {
+  claim if follower.verify_stored(stored, earlier, fresh) returns checked {
+    identical(checked, stored.verify(earlier, checked.later().hash))
+  }
+}
+
+// So does a stored excerpt.
+pub proof fn stored_excerpts_give_the_usual_result(
+  follower: Auditor,
+  stored: Excerpt,
+  first: Int,
+  last: Int,
+  fresh: Proof,
+) {
+  claim if follower.verify_stored_excerpt(stored, first, last, fresh) returns checked {
+    identical(checked, stored.verify(first, last, checked.later.hash))
+  }
+}
+
+// If the auditor's latest entry is a log's, that later entry is the log's too. So the laws about
+// checking against one of a log's hashes cover what was stored.
+pub proof fn stored_results_name_a_true_entry(
+  log: SkipLog,
+  follower: Auditor,
+  stored: [Header],
+  earlier: Int,
+  fresh: [Header],
+  hash: Hash,
+) {
+  require log.hash(follower.latest.position) == follower.latest.hash
+  require follower.accepts_stored(stored, earlier, fresh, hash), never_collide_with(log, fresh)
+  claim log.hash(stored[0].position) == hash
+
+  no_entry_can_be_forged(log, fresh, stored[0].position, follower.latest.position)
+  prove log.header(stored[0].position) == fresh[fresh.size - 1]
+}
+
 // Even an operator who made up every header can't show two versions of an entry under one hash, by
 // two excerpts.
 pub proof fn excerpts_agree(
