@@ -433,17 +433,27 @@ pub type Call =
   | verify_excerpt(Excerpt, Int, Int)
   | advance(Proof, Hash)
   | catch_up(Excerpt, Hash)
+  | verify_stored(Proof, Int, Proof)
+  | verify_stored_excerpt(Excerpt, Int, Int, Proof)
 
 // Whether `seen` has each header that the call sends, or that its excerpt stands for.
 spec fn Call.is_among(self, seen: [Header]) -> Bool {
   match self {
     :verify(chain, _) | :advance(chain, _) => is_among(chain.headers, seen)
-    :verify_excerpt(sent, _, _) | :catch_up(sent, _) => every whole: AnyChain {
-      if any first: Int {
-        any last: Int { sent.stands_for(whole.headers, first, last) }
-      } {
-        is_among(whole.headers, seen)
-      }
+    :verify_excerpt(sent, _, _) | :catch_up(sent, _) => stands_among(sent, seen)
+    :verify_stored(stored, _, fresh) =>
+      is_among(stored.headers, seen) and is_among(fresh.headers, seen)
+    :verify_stored_excerpt(stored, _, _, fresh) =>
+      stands_among(stored, seen) and is_among(fresh.headers, seen)
+  }
+}
+
+spec fn stands_among(sent: Excerpt, seen: [Header]) -> Bool {
+  every whole: AnyChain {
+    if any first: Int {
+      any last: Int { sent.stands_for(whole.headers, first, last) }
+    } {
+      is_among(whole.headers, seen)
     }
   }
 }
@@ -459,6 +469,7 @@ fn make_call(edit follower: Auditor, call: Call, position: Int, seen: [Header]) 
   spec is_known =
     never_collide(seen, seen) and is_among(was.history.headers, seen) and call.is_among(seen)
 
+  claim (call is :advance(_, _) | :catch_up(_, _)) or identical(follower, was)
   claim if is_known { follows(follower, was, seen) }
   claim if result is some(found) {
     found.ends_its_chain() and is_valid(found.chain, position, follower.latest.hash)
@@ -495,6 +506,26 @@ fn make_call(edit follower: Auditor, call: Call, position: Int, seen: [Header]) 
       }
 
       sighting_in(checked, position)
+    }
+    :verify_stored(stored, earlier, fresh) => {
+      checked = follower.verify_stored(stored, earlier, fresh) catch _ { return none }
+      if checked.earlier().position != position { return none }
+      Sighting {
+        hash: checked.earlier().hash,
+        payload_hash: checked.payload_hash(),
+        chain: proof_only(auditor.joined(fresh.headers, stored.headers)),
+      }
+    }
+    :verify_stored_excerpt(stored, first, last, fresh) => {
+      checked = follower.verify_stored_excerpt(stored, first, last, fresh) catch _ { return none }
+      entry = try checked.entries.first_where(found => found.position == position)
+      Sighting {
+        hash: entry.hash,
+        payload_hash: entry.payload_hash,
+        chain: proof_only(
+          chain_through(auditor.joined(fresh.headers, checked.chain), entry, follower.latest.hash),
+        ),
+      }
     }
   }
 }

@@ -74,8 +74,18 @@ spec fn chain_to(checked: CheckedExcerpt, entry: CheckedEntry) -> [Header] {
   claim is_valid(result, entry.position, checked.later.hash)
   claim entry.describes(result[result.size - 1]) and is_among(result, checked.chain)
 
-  at = checked.chain.find_where(found => entry.describes(found)) else return []
-  checked.chain[..at + 1]
+  chain_through(checked.chain, entry, checked.later.hash)
+}
+
+// The same for any chain that has the entry, such as a stored one that's joined to a fresh one.
+spec fn chain_through(whole: [Header], entry: CheckedEntry, trusted: Hash) -> [Header] {
+  require is_chain(whole), whole[0].has_hash(trusted)
+  require any found in whole { entry.describes(found) }
+  claim is_valid(result, entry.position, trusted)
+  claim entry.describes(result[result.size - 1]) and is_among(result, whole)
+
+  at = whole.find_where(found => entry.describes(found)) else return []
+  whole[..at + 1]
 }
 
 spec fn Sighting.ends_its_chain(self) -> Bool {
