@@ -56,6 +56,18 @@ pub fn read_period(sent: Str, published: Str, first: Int, last: Int) -> Bool {
   auditor.verify_excerpt(excerpt, first, last).withheld() == news.withheld()
     and checked.entries.any(entry => entry.has_payload(sent))
 }
+
+pub fn reopen(filed: Str, sent: Str, published: Str, first: Int, last: Int) -> Bool {
+  stored = json.decode<Excerpt>(filed)
+  fresh = json.decode<Proof>(sent)
+  auditor = Auditor.new(fresh, Hash.read(published) else return false)
+  checked = auditor.verify_stored(stored.chain, last, fresh) catch reason {
+    Console.print("{reason}")
+    return false
+  }
+
+  auditor.verify_stored_excerpt(stored, first, last, fresh).later == checked.later()
+}
 END
 
 expect_releasable "an auditor that must not panic" <<'END'
@@ -64,10 +76,12 @@ must not panic
 import ./audit
 
 fn main() {
-  [sent, published, position, end] = Env.args() else { return }
+  [filed, sent, published, position, end] = Env.args() else { return }
   first = position.to_int() else return
   _ = audit.audit(sent.text(), published.text(), first)
-  _ = audit.read_period(sent.text(), published.text(), first, end.to_int() else return)
+  last = end.to_int() else return
+  _ = audit.read_period(sent.text(), published.text(), first, last)
+  _ = audit.reopen(filed.text(), sent.text(), published.text(), first, last)
 }
 END
 
@@ -89,6 +103,7 @@ fn main() {
   _ = audit.audit(json.encode(chain), "{newest.hash}", 0)
   excerpt = log.build_excerpt(0, 0, log.size() - 1, withhold: [0])
   _ = audit.read_period(json.encode(excerpt), "{newest.hash}", 0, 0)
+  _ = audit.reopen(json.encode(excerpt), json.encode(chain), "{newest.hash}", 0, 0)
 }
 END
 
