@@ -68,6 +68,39 @@ fn main() {
 }
 ```
 
+Once an Auditor has moved on, it can still check a proof or an excerpt that was filed away. It needs one fresh proof, from the entry that the stored one was built against.
+
+```stet
+import json
+import audit/skiplog { Auditor, Excerpt, Proof, SkipLog }
+
+fn main() {
+  var trail = SkipLog.new()
+  _ = trail.append("ann signed in")
+  _ = trail.append("ann exported the payroll")
+  _ = trail.append("ann signed out")
+
+  // The auditor files away an excerpt and a proof, both built against entry 2.
+  filed_excerpt = json.encode(trail.build_excerpt(0, 1, 2))
+  filed_proof = json.encode(trail.build_proof(1, 2))
+
+  // Months later, their Auditor is at a newer entry.
+  newer = trail.append("bo signed in")
+  auditor = Auditor.new(trail.build_proof(0, newer.position), newer.hash)
+
+  // The first header says which entry it was built against. Ask for a proof from there.
+  stored = json.decode<Excerpt>(filed_excerpt)
+  top = stored.chain.headers.first() else return
+  fresh = trail.build_proof(top.position, auditor.latest.position)
+
+  // Both calls fail with a BadStored, which says which of the two was rejected.
+  period = auditor.verify_stored_excerpt(stored, 0, 1, fresh)
+  Console.print("{period.entries.size} against {period.later.position}")  // 2 against 2
+  checked = auditor.verify_stored(json.decode<Proof>(filed_proof), 1, fresh)
+  Console.print("{checked.has_payload("ann exported the payroll")}")  // true
+}
+```
+
 demo/main.stet is a longer example of proofs. `stet build demo/main.stet -o tmp/demo` builds it as tmp/demo.
 
 | Call | What it does |
@@ -88,12 +121,14 @@ demo/main.stet is a longer example of proofs. `stet build demo/main.stet -o tmp/
 | `entry.has_payload(bytes)` | Says whether that's what the entry holds, even if it was withheld. |
 | `auditor.verify_excerpt(excerpt, a, b)` | Checks an excerpt against `auditor.latest`. |
 | `auditor.catch_up(excerpt, hash)` | Moves on to a newer entry, given an excerpt from `auditor.latest` to it. Returns a `CheckedExcerpt` of the entries after the old `latest`, which may be none. |
+| `auditor.verify_stored(stored, i, fresh)` | Checks a proof that was built against any entry j up to `auditor.latest`, given a fresh proof from j to `auditor.latest`. Returns the `Checked` that it gives against j's hash. |
+| `auditor.verify_stored_excerpt(stored, a, b, fresh)` | Does the same for an excerpt, and returns a `CheckedExcerpt`. |
 
 **Use an Auditor if the operator might cheat.** `verify` alone shows that an old entry precedes a new one, but a new entry's long link could still jump over it to a rewritten past. An Auditor keeps at most 64 headers, and compares every such link with them. To resume later, save `auditor.history` and `auditor.latest.hash`, and pass them to `Auditor.new`.
 
-**Check every proof against the hash that you trust, and not against one that a check returned.** If the operator cheats, the hash in `checked.earlier()` can vouch for another past. Say that entry 8's long link names a forged entry 4. The chain 8, 4 shows the forgery. The chain 8, 7 passes too, and against the hash of 7 that it returns, the chain 7, 6, 4 shows the real entry. Against the hash of 8, the whole chain 8, 7, 6, 4 is refused.
+**Check every proof against the hash that you trust, and not against one that a check returned.** If the operator cheats, the hash in `checked.earlier()` can vouch for another past. Say that entry 8's long link names a forged entry 4. The chain 8, 4 shows the forgery. The chain 8, 7 passes too, and against the hash of 7 that it returns, the chain 7, 6, 4 shows the real entry. Against the hash of 8, the whole chain 8, 7, 6, 4 is refused. So for something that was built against an older entry, use `verify_stored` or `verify_stored_excerpt`. They also check the fresh and the stored chain as one, and fail with `:contradiction` if the two disagree.
 
-**A `Checked` says only that some check passed.** If one is handed to you, compare `later().hash` with the hash that you trust, and `earlier().position` with the entry that you asked about. Likewise, compare a `CheckedExcerpt`'s `later.hash`, and its entries' positions.
+**A `Checked` says only that some check passed.** If one is handed to you, compare `later().hash` with the hash that you trust, and `earlier().position` with the entry that you asked about. Likewise, compare a `CheckedExcerpt`'s `later.hash`, and its entries' positions. The result for a stored proof or excerpt names j, and doesn't show which Auditor checked it, so make that check yourself.
 
 **A proof doesn't keep payloads secret.** Their hashes aren't salted, so whoever has a proof can test a guess at any entry in it. Put random bytes in a payload that mustn't be guessed.
 
@@ -103,7 +138,7 @@ demo/main.stet is a longer example of proofs. `stet build demo/main.stet -o tmp/
 
 The log is kept in memory, and a million short entries take under 200 MB. Appending the same payloads again rebuilds it with the same hashes. In an optimized build those million appends take under a second. In a development build, such as `stet run` makes, Stet's `idmap` checks itself on every append. There 40,000 entries take a second, and twice as many take four times as long.
 
-In an optimized build, an excerpt of a million short entries is built and checked in about 1.5 seconds, and catching up by it takes about 3. An excerpt of 1,000 entries from the middle is 53 KB of JSON.
+In an optimized build, an excerpt of a million short entries is built and checked in about 1.5 seconds, and catching up by it takes about 3. A stored one of 900,000 is checked in a little over 2. An excerpt of 1,000 entries from the middle is 53 KB of JSON.
 
 A program that imports the package can say `must terminate`, and one that only checks proofs or excerpts, or runs an Auditor, can say `must not panic`. Stet refuses that line in a program that calls a SkipLog's `append`, `header`, `build_proof` or `build_excerpt`, because it doesn't use the package's proofs there. Write `claim never panics` in the calling function instead, and Stet can prove that.
 
@@ -140,7 +175,10 @@ An `Excerpt` can be sent as JSON too, with its payloads in base64:
 - Barring a collision, an excerpt that passes against one of a log's hashes shows exactly that log's entries a to b, in order, with their real hashes, and each with its true payload or none. `has_payload` is true for an entry's payload and no other, and `withheld()` has just the positions that show none.
 - Every entry of a `CheckedExcerpt`, whichever function made it, has a header in a chain that passes the check against `later.hash`.
 - An Auditor catches up exactly when the excerpt runs from its latest entry to the new one, and `advance` would accept the continued chain. It returns the excerpt's entries apart from the first, and a refusal changes nothing. An Auditor that follows an honest log always catches up by that log's excerpt.
-- Barring a collision, and even if the operator made up every header, excerpts and proofs that pass against one hash never show two versions of an entry. Nor do any two calls on one Auditor, whatever calls come between them.
+- A stored proof or excerpt passes exactly when the fresh proof passes against `auditor.latest` and ends at j, the stored one passes against that entry's hash, and the two also pass as one chain. The result is the very one that `verify` gives against j's hash. If `auditor.latest` is one of a log's entries, then barring a collision, that's the log's own hash of j.
+- Every proof or excerpt that an honest log built against j passes with that log's fresh proof, however far the log has grown, for any Auditor that has followed it to j or beyond. Just the entries that were named are withheld.
+- Checking a stored proof or excerpt never changes the Auditor.
+- Barring a collision, and even if the operator made up every header, excerpts and proofs that pass against one hash never show two versions of an entry. Nor do any two calls on one Auditor, whatever calls come between them. That includes the checks of stored ones.
 - None of the calls in the table can panic or loop forever, whatever it's given.
 
 ## Where the proofs stop
@@ -157,4 +195,4 @@ An `Excerpt` can be sent as JSON too, with its payloads in base64:
 - That an excerpt has no earlier hash that its stretch doesn't link to, and that `withheld()` is in order.
 - That an Auditor that caught up equals one that advanced by the log's proof.
 - The JSON and hex forms, and which reason and message a failure gives.
-- The hashes are also compared with values from Python's hashlib, and test/large.sh runs a million entries, with limits on an excerpt's size and time. The times and memory above were measured by hand.
+- The hashes are also compared with values from Python's hashlib, and test/large.sh runs a million entries, with limits on an excerpt's size and time, and on the time to check a stored one. The times and memory above were measured by hand.
