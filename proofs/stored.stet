@@ -15,6 +15,7 @@ proof fn own_chains_join(
   require log.has_all(fresh), is_valid(fresh, stored[0].position, follower.latest.hash)
   claim follower.accepts_stored(stored, earlier, fresh, hash)
 
+  // The log has only one header at the position where they meet.
   prove fresh[fresh.size - 1] == stored[0]
 
   own_links_agree(log, auditor.joined(fresh, stored))
