@@ -157,35 +157,61 @@ An `Excerpt` can be sent as JSON too, with its payloads in base64:
 `chain` is the proof from b to j, and `earlier_hashes` has the hash of each entry before a that the stretch links to, nearest first. From these the check rebuilds the header of every entry from a to b. It continues the chain through all of them, and checks the result as a proof.
 
 ## What's proved
-- Every entry has exactly the links described above, and each one finds its entry and carries that entry's hash.
+An *honest log* is one that was made by `append`. A *cheating operator* may have made up every header. The rules suppose that nobody finds a SHA-256 collision.
+
+**The log**
+- Every entry has exactly the links described above, and each link carries the hash of the entry that it names.
 - Both hashes follow the format above.
 - Appending changes no earlier entry's payload, header or hash.
-- A proof is built exactly when i ≤ j and both are in the log. It has at most 2·⌈log2(j − i + 1)⌉ + 1 headers, and passes the check against j's hash.
-- The check succeeds exactly when the chain starts at the trusted hash and ends at i, every header lists the links that its position calls for, every hop uses a listed link whose hash matches, and no two links give one entry different hashes. The result names the two ends of that chain.
-- Every `Checked`, whichever function made it, is about the two ends of a chain that passes the check.
-- Unless someone finds a SHA-256 collision, a proof that passes against one of a log's hashes has only that log's headers. And even if the operator made up every header, two proofs that pass against the same hash show the same header for entry i.
-- Against one of a log's hashes, and barring a collision, `checked.earlier()` has entry i's real hash, and `has_payload` is true for its payload and no other. `auditor.verify` is the same check, against `auditor.latest`.
-- An Auditor's history is always a chain from `latest` back to entry 0 that passes the check. It takes the longest link at each hop, and has at most 64 headers. Resuming from it gives the same Auditor.
-- An Auditor can start at any entry of an honest log, and then accepts that log's proof from `latest` to any later entry, every time.
-- An Auditor advances exactly when the new chain leads to its latest entry and, joined to the history that it kept, passes the check. It never moves backward, and a refusal changes nothing.
-- Barring a collision, nobody can swap an entry under an Auditor. If `auditor.verify` shows entry i, then after any number of calls to `advance`, accepted or refused, it never shows another hash or payload hash for i. That holds even if the operator made up every header.
-- An excerpt is built exactly when a ≤ b ≤ j and all are in the log. Besides its payloads, it has at most 2·⌈log2(j − b + 1)⌉ + 1 headers and 64 hashes. Just the entries that were named are withheld, and each carries only its payload's hash.
-- Every excerpt that an honest log builds passes against j's hash, whatever is withheld.
-- An excerpt passes exactly when it has one content for each entry from a to b and one hash for each of the earlier positions worked out from a and b, rebuilds to the header that its chain ends with, and the continued chain passes the check of a proof. So no two of its links give one entry different hashes. `auditor.verify_excerpt` is the same check, against `auditor.latest`.
-- Barring a collision, an excerpt that passes against one of a log's hashes shows exactly that log's entries a to b, in order, with their real hashes, and each with its true payload or none. `has_payload` is true for an entry's payload and no other, and `withheld()` has just the positions that show none.
-- Every entry of a `CheckedExcerpt`, whichever function made it, has a header in a chain that passes the check against `later.hash`.
-- An Auditor catches up exactly when the excerpt runs from its latest entry to the new one, and `advance` would accept the continued chain. It returns the excerpt's entries apart from the first, and a refusal changes nothing. An Auditor that follows an honest log always catches up by that log's excerpt.
-- A stored proof or excerpt passes exactly when the fresh proof passes against `auditor.latest` and ends at j, the stored one passes against that entry's hash, and the two also pass as one chain. The result is the very one that `verify` gives against j's hash. If `auditor.latest` is one of a log's entries, then barring a collision, that's the log's own hash of j.
-- Every proof or excerpt that an honest log built against j passes with that log's fresh proof, however far the log has grown, for any Auditor that has followed it to j or beyond. Just the entries that were named are withheld.
-- Checking a stored proof or excerpt never changes the Auditor.
-- Barring a collision, and even if the operator made up every header, excerpts and proofs that pass against one hash never show two versions of an entry. Nor do any two calls on one Auditor, whatever calls come between them. That includes the checks of stored ones.
-- None of the calls in the table can panic or loop forever, whatever it's given.
+
+**Proofs**
+- A proof is built exactly when i ≤ j and both are in the log. It has at most 2·⌈log2(j − i + 1)⌉ + 1 headers, and passes against j's hash.
+- A proof passes exactly when all of these hold:
+  - It starts at the trusted hash, and ends at i.
+  - Every header lists the links that its position calls for.
+  - Every hop uses a listed link, whose hash matches.
+  - No two links give one entry different hashes.
+- A `Checked` always names the two ends of a chain that passes.
+- Against an honest log's hash, only that log's own headers pass. The result has entry i's real hash, and `has_payload` is true for its payload and no other.
+
+**Excerpts**
+- An excerpt is built exactly when a ≤ b ≤ j and all are in the log. It passes against j's hash, whatever is withheld.
+- Just the entries that were named are withheld, and each carries only its payload's hash.
+- Besides a payload or its hash for each entry, it has at most 2·⌈log2(j − b + 1)⌉ + 1 headers and 64 hashes.
+- An excerpt passes exactly when all of these hold:
+  - It's the stretch that was asked for, with the right number of earlier hashes.
+  - The header that it rebuilds for b is the one that its chain ends with.
+  - Its chain, continued through every rebuilt header, passes as a proof.
+- Every entry of a `CheckedExcerpt` comes from a chain that passes against `later.hash`.
+- Against an honest log's hash, the result is exactly that log's entries a to b, in order. Each has its real hash, and either shows its true payload or is listed by `withheld()`. `has_payload` is true for its payload and no other.
+
+**Following a log**
+- `auditor.verify` and `auditor.verify_excerpt` are the checks above, against `auditor.latest`.
+- An Auditor advances exactly when the new proof leads back to its latest entry, and passes as one chain with the history that it kept.
+- It catches up on the same terms, by an excerpt from its latest entry to the new one, and returns the entries after the old latest.
+- It never moves backward, and a refusal changes nothing.
+- It can start at any entry of an honest log, and can always move on by that log's proof or excerpt.
+- Its history is a passing proof of entry 0 against `latest`, of at most 64 headers. Resuming from it gives the same Auditor.
+
+**Stored proofs and excerpts**
+- One passes exactly when the fresh proof passes against `auditor.latest` and ends at j, the stored one passes against that entry's hash, and the two also pass as one chain.
+- The result is the one that `verify` gives against that hash. If `auditor.latest` is an honest log's entry, so is j.
+- Whatever an honest log built against j passes with that log's fresh proof, for any Auditor that has followed it to j or beyond.
+- The check never changes the Auditor.
+
+**A cheating operator**
+- Proofs and excerpts that pass against one hash never show two versions of an entry.
+- One Auditor never shows two versions of an entry, however often it moves on. That includes its checks of stored proofs and excerpts.
+
+**Any input**
+- None of the calls in the table can panic or loop forever.
 
 ## Where the proofs stop
-- They take Stet's own SHA-256 and `idmap` as correct, and don't cover running out of memory.
+- They take Stet's own SHA-256 and `idmap` as correct. They don't cover running out of memory, and a check has no size limit, so limit what you read.
 - They start from a hash that you trust, and can't tell where it came from. An operator could give two auditors the hashes of two different logs, so auditors should compare theirs.
-- Against a cheating operator, they cover the proofs and excerpts that are checked against one hash, or by one Auditor. They don't extend to a hash that a check returned, as explained above.
-- An Auditor that accepts a hash hasn't seen the whole log. The operator may be hiding a bad link, or be unable to prove some entry. It just can't show that Auditor two versions of one.
+- A check that passes doesn't show that the log is honest. The operator may be hiding a bad link, or be unable to prove some entry.
+- Against a cheating operator, they cover checks against one hash, or by one Auditor. They don't extend to a hash that a check returned, as explained above.
+- An Auditor that you start afresh, or resume from an older save, can be shown another version of an entry that you checked before. So keep one Auditor, move it on by `advance` or `catch_up`, and save it each time that it moves.
 
 ## What's only tested
 - That an importer can't build, edit or decode a `Checked`, a `CheckedExcerpt`, a `CheckedEntry` or an `Auditor`. The compiler enforces that, and test/misuse.sh expects it to refuse each attempt.
