@@ -113,3 +113,27 @@ test "no excerpt is built backward, or with an entry that isn't there" {
   expect log.build_excerpt(0, Int.max_value(), Int.min_value()) fails :no_such_entry(_)
   expect SkipLog.new().build_excerpt(0, 0, 0) fails :no_such_entry(0)
 }
+
+fn outcome(log: SkipLog, first: Int, last: Int, later: Int, withhold: [Int]) -> Text {
+  _ = log.build_excerpt(first, last, later, withhold) catch reason { return "{reason}" }
+  "built"
+}
+
+test "no excerpt is built if a position to withhold is outside the stretch" {
+  log = short_log()
+  expect outcome(log, 5, 7, 7, [1]) == "entry 1 can't be withheld, as it's outside the stretch"
+  expect outcome(log, 5, 7, 12, [6, 8, 4])
+    == "entry 8 can't be withheld, as it's outside the stretch"
+  expect outcome(log, 5, 7, 12, [-1]) == "entry -1 can't be withheld, as it's outside the stretch"
+  expect outcome(log, 5, 7, 12, [40]) == "entry 40 can't be withheld, as it's outside the stretch"
+  expect outcome(mixed_log(), 1, 4, 4, [3, 40, 3, 0])
+    == "entry 40 can't be withheld, as it's outside the stretch"
+}
+
+test "the other reasons for building no excerpt come first" {
+  log = short_log()
+  expect outcome(log, 5, 9, 13, [1]) == "the log has no entry 13"
+  expect log.build_excerpt(-1, 3, 12, withhold: [9]) fails :no_such_entry(-1)
+  expect log.build_excerpt(6, 5, 12, withhold: [1]) fails :out_of_order(6, 5)
+  expect log.build_excerpt(5, 9, 8, withhold: [1]) fails :out_of_order(9, 8)
+}
