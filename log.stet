@@ -167,6 +167,13 @@ pub fn SkipLog.build_excerpt(
     @is_source_of(result, first, last) and result.chain.headers[0].position == later
   }
 
+  // Every position that was named is in the excerpt, and is withheld.
+  claim if succeeds {
+    every position in withhold {
+      first <= position <= last and result.contents[position - first] is :withheld(_)
+    }
+  }
+
   // Just the entries that were named are withheld.
   claim if succeeds {
     every at, content in result.contents { (content is :withheld(_)) == withhold.has(first + at) }
