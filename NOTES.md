@@ -1,7 +1,7 @@
 # Notes
 
 ## Open questions about the spec
-- Should a stored proof or excerpt be refused when it and the fresh proof each pass, but their links give one entry two hashes? The ticket doesn't list that refusal. Without it, a cheating operator could show one Auditor two versions of an entry, against rules 6 and 8. So it's refused, just as the whole chain would be if it were sent in one piece. An honest log never meets this.
+None.
 
 ## Rules that must always hold
 1. Entry n links back to exactly n − 2^k, for each k from zero up to the number of trailing zero bits in n, and each link carries the hash of the entry that it names.
@@ -15,6 +15,7 @@
 9. Every excerpt that an honest log builds passes, whatever is withheld.
 10. Whatever an honest log built for me, I can check later with that log's fresh proof, however far my Auditor has followed it since.
 11. Checking a stored proof or excerpt never changes my Auditor, whether it passes or not.
+12. If an excerpt is built, every position that I named is in it and is withheld.
 
 ## Other rules
 - A payload can be any bytes, including none, and equal payloads make separate entries.
@@ -24,8 +25,8 @@
 - A link that an auditor "can't vouch for" is one that its header doesn't list, or one that gives an entry another hash than the rest of the proof or excerpt does, even if the chain doesn't follow it, and even if that entry is before the excerpt's stretch. For an Auditor, it's also one that contradicts what it accepted earlier.
 - "Precedes" doesn't carry over from one proof to another. If the operator cheats, "7 precedes 8" and "4 precedes 7" can both pass, while 8's long link names another entry 4. An Auditor catches that if it accepted 7 before 8.
 - The limit on a proof's length binds only building. The check accepts any chain of listed links, in a proof or an excerpt, in time that's proportional to its length. So a caller has to limit the size of what it reads.
-- An excerpt of a to b against j is built exactly when a ≤ b ≤ j and all are in the log. Besides each payload, or its hash if it's withheld, it carries a proof from b to j and at most 64 hashes. Building and checking it take time in proportion to its size.
-- Positions to withhold may come in any order. Repeats, and positions outside the stretch, are ignored.
+- An excerpt of a to b against j is built exactly when a ≤ b ≤ j, all are in the log, and every position to withhold is from a to b. Besides each payload, or its hash if it's withheld, it carries a proof from b to j and at most 64 hashes. Building and checking it take time in proportion to its size.
+- Positions to withhold may come in any order. Repeats are ignored. If some are outside the stretch, the reason names the first of them in the list, unless there's another reason to build nothing.
 - An excerpt passes only as the very stretch that was asked for, and not as a part of a wider one.
 - An Auditor catches up only by an excerpt that runs from its latest entry to the newly trusted one, and gets the entries after the old latest. A refusal changes nothing.
 - An Auditor checks a stored proof or excerpt that was built against any entry j up to its latest, given a fresh proof from j to its latest. It needn't have stopped at j. The result is the one that the stored one gives against j's hash, and the time is in proportion to the size of the two.

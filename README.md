@@ -41,30 +41,32 @@ import audit/skiplog { Auditor, Excerpt, SkipLog }
 fn main() {
   var trail = SkipLog.new()
   _ = trail.append("ann signed in")
+  _ = trail.append("ann searched for bo")
   _ = trail.append("ann read bo's medical record")
   _ = trail.append("ann exported the payroll")
   published = trail.append("ann signed out")
-  var auditor = Auditor.new(trail.build_proof(0, 3), published.hash)
+  var auditor = Auditor.new(trail.build_proof(0, 4), published.hash)
 
-  // The operator sends entries 0 to 2 against entry 3, and withholds the payload of entry 1.
-  sent = json.encode(trail.build_excerpt(0, 2, 3, withhold: [1]))
+  // The operator sends entries 1 to 3 against entry 4, and withholds the payload of entry 2.
+  // That's its position in the log, and not its place in the stretch.
+  sent = json.encode(trail.build_excerpt(1, 3, 4, withhold: [2]))
 
   // The auditor names the stretch that they asked for. A bad excerpt fails with a BadExcerpt.
-  period = auditor.verify_excerpt(json.decode<Excerpt>(sent), 0, 2)
+  period = auditor.verify_excerpt(json.decode<Excerpt>(sent), 1, 3)
   for entry in period.entries {
     if entry.payload is some(bytes) { Console.print("{entry.position}: {bytes.utf8_lossy()}") }
   }
 
-  Console.print("withheld: {period.withheld()}")  // withheld: [1]
+  Console.print("withheld: {period.withheld()}")  // withheld: [2]
 
-  // A payload that's disclosed later can be tested against its entry.
+  // A payload that's disclosed later can be tested against its entry, here the stretch's second.
   Console.print("{period.entries[1].has_payload("ann read bo's medical record")}")  // true
 
   // To catch up, ask for the excerpt from the auditor's latest entry to the newly published one.
   newer = trail.append("bo signed in")
   growth = trail.build_excerpt(auditor.latest.position, newer.position, newer.position)
   news = auditor.catch_up(growth, newer.hash)
-  Console.print("new: {news.entries.map(entry => entry.position)}")  // new: [4]
+  Console.print("new: {news.entries.map(entry => entry.position)}")  // new: [5]
 }
 ```
 
@@ -114,7 +116,7 @@ demo/main.stet is a longer example of proofs. `stet build demo/main.stet -o tmp/
 | `Auditor.new(proof, hash)` | Starts to follow a log, from a proof that goes back to entry 0. |
 | `auditor.advance(proof, hash)` | Moves on to a newer entry, given a proof from `auditor.latest` to it. |
 | `auditor.verify(proof, i)` | Checks a proof against `auditor.latest`. |
-| `log.build_excerpt(a, b, j, withhold)` | Returns entries a to b, both included, for someone who trusts j's hash. It fails with `NoProof` unless a ≤ b ≤ j and all are in the log. `withhold` is an optional list of positions. |
+| `log.build_excerpt(a, b, j, withhold)` | Returns entries a to b, both included, for someone who trusts j's hash. It fails with `NoProof` unless a ≤ b ≤ j and all are in the log. `withhold` is an optional list of positions in the log, in any order. If one is outside a to b, that fails too, and the reason names the first such. |
 | `excerpt.verify(a, b, hash)` | Checks that an excerpt is exactly a to b, against the trusted hash of j, and returns a `CheckedExcerpt`. |
 | `period.later`, `entries`, `withheld()` | A `CheckedExcerpt` gives j's position and hash, the entries from the oldest on, and the positions that were withheld. |
 | `entry.position`, `hash`, `payload_hash`, `payload` | Read a `CheckedEntry`. Its `payload` is none if it was withheld. |
@@ -131,6 +133,8 @@ demo/main.stet is a longer example of proofs. `stet build demo/main.stet -o tmp/
 **A `Checked` says only that some check passed.** If one is handed to you, compare `later().hash` with the hash that you trust, and `earlier().position` with the entry that you asked about. Likewise, compare a `CheckedExcerpt`'s `later.hash`, and its entries' positions. The result for a stored proof or excerpt names j, and doesn't show which Auditor checked it, so make that check yourself.
 
 **A proof doesn't keep payloads secret.** Their hashes aren't salted, so whoever has a proof can test a guess at any entry in it. Put random bytes in a payload that mustn't be guessed.
+
+**`withhold` takes positions in the log, and not places in the stretch.** To withhold the second entry of 5 to 7, name 6. Naming 1 builds nothing. But a mistaken position that's inside the stretch can't be noticed: that entry is withheld, and the payload that you meant is sent.
 
 **A withheld payload can still be guessed from its hash,** in the same way. The hash also shows which entries have equal payloads.
 
@@ -175,8 +179,8 @@ An *honest log* is one that was made by `append`. A *cheating operator* may have
 - Against an honest log's hash, only that log's own headers pass. The result has entry i's real hash, and `has_payload` is true for its payload and no other.
 
 **Excerpts**
-- An excerpt is built exactly when a ≤ b ≤ j and all are in the log. It passes against j's hash, whatever is withheld.
-- Just the entries that were named are withheld, and each carries only its payload's hash.
+- An excerpt is built exactly when a ≤ b ≤ j, all are in the log, and every position to withhold is from a to b. It passes against j's hash, whatever is withheld.
+- Every position that was named is in the excerpt and is withheld, and no other is. Each of those entries carries only its payload's hash.
 - Besides a payload or its hash for each entry, it has at most 2·⌈log2(j − b + 1)⌉ + 1 headers and 64 hashes.
 - An excerpt passes exactly when all of these hold:
   - It's the stretch that was asked for, with the right number of earlier hashes.

@@ -446,7 +446,8 @@ test "every stored excerpt gives what it did against its own entry" {
     fresh = log.build_proof(later, latest)
     for last in 0..=later {
       for first in 0..=last {
-        stored = log.build_excerpt(first, last, later, withhold: [1, 4, 5])
+        withhold = [1, 4, 5].filter(position => first <= position <= last)
+        stored = log.build_excerpt(first, last, later, withhold)
         expect_same(
           auditor.verify_stored_excerpt(stored, first, last, fresh),
           stored.verify(first, last, hash_at(log, later)),

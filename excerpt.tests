@@ -1,4 +1,5 @@
 import ./helpers { excerpt_from, hash_at, log_of, mixed_log, short_log, texts, two_faced_headers }
+import ./log { NoProof }
 
 fn after_json(sent: Excerpt) -> Excerpt { json.decode<Excerpt>(json.encode(sent)) }
 
@@ -39,7 +40,7 @@ test "every stretch passes against every later entry" {
 test "a withheld payload isn't an empty one, and can be tested when it's disclosed" {
   log = mixed_log()
   trusted = hash_at(log, 4)
-  checked = after_json(log.build_excerpt(1, 4, 4, withhold: [3, 40, 3, 0])).verify(1, 4, trusted)
+  checked = after_json(log.build_excerpt(1, 4, 4, withhold: [3, 3])).verify(1, 4, trusted)
   expect checked.entries[0].payload is some(bytes) and bytes.is_empty()
   expect checked.entries[1].payload == [0xFF, 0x00]
   expect checked.withheld() == [3]
@@ -53,6 +54,16 @@ test "a withheld payload isn't an empty one, and can be tested when it's disclos
   expect blind.entries.map(entry => entry.hash) == checked.entries.map(entry => entry.hash)
 }
 
+test "positions to withhold are the log's, and come in any order" {
+  log = short_log()
+  trusted = hash_at(log, 12)
+  expect log.build_excerpt(5, 7, 12, withhold: [6, 6]).verify(5, 7, trusted).withheld() == [6]
+  expect texts(log.build_excerpt(5, 7, 12, withhold: [7, 5]).verify(5, 7, trusted))
+    == ["?", "e6", "?"]
+  expect texts(log.build_excerpt(5, 7, 12, withhold: []).verify(5, 7, trusted))
+    == ["e5", "e6", "e7"]
+}
+
 test "any payloads arrive exactly, whatever is withheld" (
   payloads: List<List<u8>>,
   picks: List<u8>,
@@ -60,7 +71,17 @@ test "any payloads arrive exactly, whatever is withheld" (
   var log = log_of(3)
   for payload in payloads { _ = log.append(payload) }
   newest = log.append("newest")
-  withhold = picks.map(pick => Int(pick % 16))
+  named = picks.map(pick => Int(pick % 16))
+  withhold = named.filter(position => 3 <= position <= newest.position)
+  if named.first_where(position => not withhold.has(position)) is some(stray) {
+    expect log.build_excerpt(
+      3,
+      newest.position,
+      newest.position,
+      named,
+    ) fails NoProof.outside_stretch(stray)
+  }
+
   sent = after_json(log.build_excerpt(3, newest.position, newest.position, withhold))
   checked = sent.verify(3, newest.position, newest.hash)
   for at, payload in payloads {

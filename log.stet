@@ -20,13 +20,19 @@ pub type SkipLog { entries: IdMap<Entry> }
   claim every entry in @entries.values { entry.payload_hash == hash_payload(entry.payload) }
 
 // Why no proof or excerpt was built.
-pub type NoProof = no_such_entry(position: Int) | out_of_order(earlier: Int, later: Int)
+pub type NoProof =
+  | no_such_entry(position: Int)
+  | out_of_order(earlier: Int, later: Int)
+  // The first position to withhold that isn't in the excerpt's stretch.
+  | outside_stretch(position: Int)
 
 pub NoProof is Shown {
   fn text(self) -> Text {
     match self {
       :no_such_entry(position) => "the log has no entry {position}"
       :out_of_order(earlier, later) => "entry {earlier} comes after entry {later}"
+      :outside_stretch(position) =>
+        "entry {position} can't be withheld, as it's outside the stretch"
     }
   }
 }
@@ -143,7 +149,8 @@ pub fn SkipLog.build_proof(self, earlier: Int, later: Int) -> Proof fails NoProo
 }
 
 // Returns the entries from `first` to `last`, both included, for an auditor who trusts the hash of
-// entry `later`. Those at the positions in `withhold` carry only the hash of their payload.
+// entry `later`. Those in `withhold` carry only the hash of their payload. It lists positions in
+// the log, which all have to be from `first` to `last`.
 pub fn SkipLog.build_excerpt(
   self,
   first: Int,
@@ -151,7 +158,10 @@ pub fn SkipLog.build_excerpt(
   later: Int,
   withhold: [Int] = [],
 ) -> Excerpt fails NoProof {
-  claim succeeds == (0 <= first <= last <= later < @size())
+  claim succeeds
+    == (0 <= first <= last <= later < @size()
+      and every position in withhold { first <= position <= last })
+
   claim if succeeds {
     result.chain.headers.size <= 2 * links.ceil_log2(later - last + 1) + 1
       and result.earlier_hashes.size <= 64
@@ -182,6 +192,9 @@ pub fn SkipLog.build_excerpt(
   if not 0 <= first < @size() { fail :no_such_entry(first) }
   chain = @build_proof(last, later)
   if first > last { fail :out_of_order(first, last) }
+  if withhold.first_where(position => not first <= position <= last) is some(stray) {
+    fail :outside_stretch(stray)
+  }
 
   hidden = Set.of(withhold)
   Excerpt {

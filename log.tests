@@ -95,9 +95,9 @@ test "an excerpt has a proof, the earlier hashes that it needs, and its payloads
   }
 }
 
-test "repeats, and positions outside the stretch, withhold nothing more" {
+test "repeats withhold nothing more" {
   log = mixed_log()
-  built = log.build_excerpt(1, 4, 4, withhold: [3, 40, 3, 0, Int.min_value(), Int.max_value()])
+  built = log.build_excerpt(1, 4, 4, withhold: [3, 3])
   expect built == log.build_excerpt(1, 4, 4, withhold: [3])
   expect built.contents
     == [:payload([]), :payload([0xFF, 0x00]), :withheld(hash_payload("secret")), :payload(['b'])]
@@ -128,6 +128,9 @@ test "no excerpt is built if a position to withhold is outside the stretch" {
   expect outcome(log, 5, 7, 12, [40]) == "entry 40 can't be withheld, as it's outside the stretch"
   expect outcome(mixed_log(), 1, 4, 4, [3, 40, 3, 0])
     == "entry 40 can't be withheld, as it's outside the stretch"
+
+  stray = each(Int.min_value(), 4, 8, Int.max_value())
+  expect log.build_excerpt(5, 7, 12, withhold: [5, 7, stray]) fails NoProof.outside_stretch(stray)
 }
 
 test "the other reasons for building no excerpt come first" {

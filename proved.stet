@@ -257,7 +257,10 @@ pub fn honest_excerpts_pass(
 ) -> CheckedExcerpt {
   proved require log.hash(later.position) == later.hash
   claim never panics
-  claim succeeds == (0 <= first <= last <= later.position)
+  claim succeeds
+    == (0 <= first <= last <= later.position
+      and every position in withhold { first <= position <= last })
+
   claim if succeeds {
     every entry in result.entries { (entry.payload is none) == withhold.has(entry.position) }
   }
@@ -278,6 +281,10 @@ pub fn honest_catch_up_is_accepted(
 ) {
   proved require log.has_all(follower.history.headers)
   proved require log.hash(newer.position) == newer.hash, newer.position >= follower.latest.position
+  proved require every position in withhold {
+    follower.latest.position <= position <= newer.position
+  }
+
   claim never panics
   claim succeeds and follower.latest == newer and log.has_all(follower.history.headers)
 
@@ -332,6 +339,7 @@ pub fn honest_stored_excerpts_pass(
   proved require has_grown_from(log, older), log.has_all(follower.history.headers)
   proved require older.hash(later.position) == later.hash
   proved require 0 <= first <= last <= later.position <= follower.latest.position
+  proved require every position in withhold { first <= position <= last }
   claim never panics
   claim succeeds and result.later == later
   claim if succeeds {

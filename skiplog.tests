@@ -41,7 +41,7 @@ test "a negative position or a short hash isn't read" {
 // This is all of the text, so the secret isn't there in any encoding.
 test "an excerpt is sent as JSON, with payloads in base64 and only the hash of a withheld one" {
   log = mixed_log()
-  expect json.encode(log.build_excerpt(1, 4, 4, withhold: [3, 40, 3, 0]))
+  expect json.encode(log.build_excerpt(1, 4, 4, withhold: [3, 3]))
     == `{"chain":`
       + json.encode(log.build_proof(4, 4))
       + `,"earlier_hashes":["`
