@@ -587,3 +587,18 @@ test "a made-up proof or excerpt is refused, whether it's the stored or the fres
     chain,
   ) fails :bad_fresh_proof(_)
 }
+
+test "an auditor that's saved as text and resumed keeps its protection, and checks what it stored" {
+  log = short_log()
+  stored = json.encode(log.build_proof(4, 7))
+  saved = auditor_at(log, 7)
+  (history, hash) = (json.encode(saved.history), "{saved.latest.hash}")
+
+  var auditor = Auditor.new(json.decode<Proof>(history), Hash.read(hash) else panic("it's a hash"))
+  cheating = two_faced_headers(8, 2)
+  growth = Proof { headers: [cheating[8], cheating[7]] }
+  expect auditor.advance(growth, cheating[8].hash()) fails :conflicting_links(4)
+  auditor.advance(log.build_proof(7, 12), hash_at(log, 12))
+  expect auditor.verify_stored(json.decode<Proof>(stored), 4, log.build_proof(7, 12))
+    .has_payload("e4")
+}
