@@ -70,25 +70,42 @@ fn main() {
 }
 ```
 
-Once an Auditor has moved on, it can still check a proof or an excerpt that was filed away. It needs one fresh proof, from the entry that the stored one was built against.
+Once an Auditor has moved on, it can still check a proof or an excerpt that was filed away. It needs one fresh proof, from the entry that the stored one was built against. Keep one Auditor throughout, by saving it and resuming from the save. One that's started afresh has forgotten what you accepted.
 
 ```stet
-import json
-import audit/skiplog { Auditor, Excerpt, Proof, SkipLog }
+import json { Json }
+import audit/skiplog { Auditor, Excerpt, Hash, Proof, SkipLog }
+
+data Saved { history: Proof, hash: Hash }
+
+Saved is Json
+
+fn save(auditor: Auditor) -> Text {
+  json.encode(Saved { history: auditor.history, hash: auditor.latest.hash })
+}
+
+fn resume(text: Str) -> Auditor {
+  saved = json.decode<Saved>(text)
+  Auditor.new(saved.history, saved.hash)
+}
 
 fn main() {
   var trail = SkipLog.new()
   _ = trail.append("ann signed in")
   _ = trail.append("ann exported the payroll")
-  _ = trail.append("ann signed out")
+  published = trail.append("ann signed out")
+  var auditor = Auditor.new(trail.build_proof(0, 2), published.hash)
 
-  // The auditor files away an excerpt and a proof, both built against entry 2.
+  // The auditor files away an excerpt and a proof, both built against entry 2, and saves the Auditor.
   filed_excerpt = json.encode(trail.build_excerpt(0, 1, 2))
   filed_proof = json.encode(trail.build_proof(1, 2))
+  var saves: List<Text> = [save(auditor)]
 
-  // Months later, their Auditor is at a newer entry.
+  // Months later, they resume from their last save, move on to a newer entry, and save again.
   newer = trail.append("bo signed in")
-  auditor = Auditor.new(trail.build_proof(0, newer.position), newer.hash)
+  auditor = resume(saves[saves.size - 1])
+  auditor.advance(trail.build_proof(auditor.latest.position, newer.position), newer.hash)
+  saves.push(save(auditor))
 
   // The first header says which entry it was built against. Ask for a proof from there.
   stored = json.decode<Excerpt>(filed_excerpt)
@@ -224,5 +241,6 @@ An *honest log* is one that was made by `append`. A *cheating operator* may have
 - That a proof or an excerpt stays the same as the log grows.
 - That an excerpt has no earlier hash that its stretch doesn't link to, and that `withheld()` is in order.
 - That an Auditor that caught up equals one that advanced by the log's proof.
+- That the examples above print what they say, and that each one's Auditor refuses a rewritten log. test/readme.sh runs them.
 - The JSON and hex forms, and which reason and message a failure gives.
 - The hashes are also compared with values from Python's hashlib, and test/large.sh runs a million entries, with limits on an excerpt's size and time, and on the time to check a stored one. The times and memory above were measured by hand.
