@@ -602,3 +602,41 @@ test "an auditor that's saved as text and resumed keeps its protection, and chec
   expect auditor.verify_stored(json.decode<Proof>(stored), 4, log.build_proof(7, 12))
     .has_payload("e4")
 }
+
+// This is how README.md says to compare two Auditors.
+fn compare(ahead: Auditor, behind: Auditor, fresh: Proof) fails BadStored {
+  checked = ahead.verify_stored(behind.history, 0, fresh)
+  expect checked.later() == behind.latest
+}
+
+test "auditors of one log agree, wherever they are, and neither changes" {
+  log = short_log()
+  later = each(0..13)
+  ahead = auditor_at(log, later)
+  for earlier in 0..=later {
+    behind = auditor_at(log, earlier)
+    expect compare(ahead, behind, log.build_proof(earlier, later)) succeeds
+    expect ahead == auditor_at(log, later) and behind == auditor_at(log, earlier)
+  }
+}
+
+test "auditors of different logs don't agree, by either log's proof" {
+  log = short_log()
+  other = short_log(prefix: "x")
+  ahead = auditor_at(log, 12)
+  position = each(7, 12)
+  behind = auditor_at(other, position)
+  expect compare(ahead, behind, log.build_proof(position, 12)) fails :bad_stored_proof(_)
+  expect compare(ahead, behind, other.build_proof(position, 12)) fails :bad_fresh_proof(_)
+  expect ahead == auditor_at(log, 12) and behind == auditor_at(other, position)
+}
+
+test "auditors don't agree if a long link jumps to another past, though their hashes match" {
+  cheating = two_faced_headers(8, 2)
+  lead: List<Header> = each([cheating[8]], [cheating[12], cheating[8]])
+  ahead = Auditor.new(Proof { headers: lead + [cheating[0]] }, lead[0].hash())
+  behind = auditor_at(short_log(), 7)
+  fresh = Proof { headers: lead + [cheating[7]] }
+  expect ahead.verify(fresh, 7).earlier() == behind.latest
+  expect compare(ahead, behind, fresh) fails :contradiction(:conflicting_links(4))
+}

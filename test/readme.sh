@@ -45,4 +45,29 @@ for example in "$folder"/example_*.stet; do
   fi
 done
 
+# Whichever way the README compares Auditors has to expose a long link to a forged entry.
+if example=$(grep -l '^fn agree(' "$folder"/example_*.stet); then
+  sed '/^fn main()/,$d' "$example" >"$folder/two_faced.stet"
+  cat >>"$folder/two_faced.stet" <<'END'
+fn main() -> u8 {
+  var log = SkipLog.new()
+  for position in 0..7 { _ = log.append("e{position}") }
+  published = log.append("e7")
+  behind = Auditor.new(log.build_proof(0, 7), published.hash)
+
+  _ = log.append("e8")
+  var history = log.build_proof(0, 8), fresh = log.build_proof(7, 8)
+  fresh.headers[0].links[2].hash = published.hash
+  history.headers[0] = fresh.headers[0]
+  ahead = Auditor.new(history, history.headers[0].hash())
+  if agree(ahead, behind.history, behind.latest.hash, fresh) { 1 } else { 0 }
+}
+END
+  stet run "$folder/two_faced.stet" >"$folder/report" 2>&1 ||
+    complain "two Auditors with different pasts agree:"
+else
+  echo "no example shows how to compare two Auditors"
+  status=1
+fi
+
 exit $status
