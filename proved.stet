@@ -2,7 +2,7 @@
 // A law about an attacker supposes that the headers and payloads in question aren't a SHA-256
 // collision, which no proof can rule out.
 
-part proofs/chains, proofs/excerpts, proofs/stored
+part proofs/chains, proofs/comparing, proofs/excerpts, proofs/stored
 
 import sha256
 import ./auditor { Auditor }
@@ -143,7 +143,8 @@ pub fn no_entry_can_be_swapped(
 
     // Both start with the header of the follower's latest entry.
     prove touches(after.headers, follower.history.headers)
-    history_fixes_each_entry(start, before.headers, after.headers, position, seen)
+    hash_fixes_header(before.headers[0], start.history.headers[0], start.latest.hash)
+    history_fixes_each_entry(start, before.headers, after.headers, seen)
   }
 
   first.earlier() == second.earlier() and first.payload_hash() == second.payload_hash()
@@ -478,7 +479,10 @@ fn make_call(edit follower: Auditor, call: Call, position: Int, seen: [Header]) 
     never_collide(seen, seen) and is_among(was.history.headers, seen) and call.is_among(seen)
 
   claim (call is :advance(_, _) | :catch_up(_, _)) or identical(follower, was)
-  claim if is_known { follows(follower, was, seen) }
+  claim if is_known {
+    follows(follower, was, seen) and keeps_showing(follower, was, seen)
+  }
+
   claim if result is some(found) {
     found.ends_its_chain() and is_valid(found.chain, position, follower.latest.hash)
   }
@@ -501,16 +505,22 @@ fn make_call(edit follower: Auditor, call: Call, position: Int, seen: [Header]) 
     }
     :advance(growth, new_hash) => {
       follower.advance(growth, new_hash) catch _ { return none }
-      prove if is_known { follows(follower, was, seen) } by {
+      prove if is_known {
+        follows(follower, was, seen) and keeps_showing(follower, was, seen)
+      } by {
         growth_follows(was, growth.headers, follower, seen)
+        growth_keeps_showing(was, growth.headers, follower, seen)
       }
 
       none
     }
     :catch_up(growth, new_hash) => {
       checked = follower.catch_up(growth, new_hash) catch _ { return none }
-      prove if is_known { follows(follower, was, seen) } by {
+      prove if is_known {
+        follows(follower, was, seen) and keeps_showing(follower, was, seen)
+      } by {
         growth_follows(was, checked.chain, follower, seen)
+        growth_keeps_showing(was, checked.chain, follower, seen)
       }
 
       sighting_in(checked, position)
@@ -589,4 +599,129 @@ pub fn no_call_shows_another_version(
   }
 
   first.hash == second.hash and first.payload_hash == second.payload_hash
+}
+
+// Makes the calls, and returns all that they showed of the entry at this position.
+fn make_calls(
+  edit follower: Auditor,
+  calls: [Call],
+  position: Int,
+  seen: [Header],
+) -> List<Sighting> {
+  spec was = old follower
+  spec is_known = never_collide(seen, seen)
+    and is_among(was.history.headers, seen)
+    and every call in calls { call.is_among(seen) }
+
+  claim if is_known {
+    follows(follower, was, seen) and keeps_showing(follower, was, seen)
+  }
+
+  claim if is_known {
+    every found in result { found.can_be_shown_by(follower, position, seen) }
+  }
+
+  var sightings = List<Sighting>()
+  for call in calls {
+    invariant if is_known {
+      follows(follower, was, seen) and keeps_showing(follower, was, seen)
+    }
+
+    invariant if is_known {
+      every found in sightings { found.can_be_shown_by(follower, position, seen) }
+    }
+
+    if make_call(edit follower, call, position, seen) is some(found) {
+      spec shown = AnyChain { headers: found.chain }
+      prove if is_known {
+        leads_to(shown.headers, follower, found.chain[found.chain.size - 1], seen)
+      }
+
+      sightings.push(found)
+    }
+  }
+
+  sightings
+}
+
+// An auditor, and the calls that it makes before and after it's compared with another.
+pub data Audit { start: Auditor, before: List<Call>, after: List<Call> }
+
+spec fn Audit.is_among(self, seen: [Header]) -> Bool {
+  is_among(@start.history.headers, seen)
+    and (every call in @before { call.is_among(seen) })
+    and (every call in @after { call.is_among(seen) })
+}
+
+// Two auditors make any calls, are compared as README.md says, and make any more. Returns false if
+// they agreed, and yet ever showed different versions of an entry that both had reached by then.
+// That never happens.
+pub fn agreed_auditors_show_one_past(
+  one: Audit,
+  other: Audit,
+  fresh: Proof,
+  position: Int,
+  seen: [Header],
+) -> Bool {
+  spec is_known = never_collide(seen, seen)
+    and one.is_among(seen)
+    and other.is_among(seen)
+    and is_among(fresh.headers, seen)
+
+  claim if is_known { result }
+
+  var ahead = copy one.start, behind = copy other.start
+  var by_ahead = make_calls(edit ahead, one.before, position, seen)
+  var by_behind = make_calls(edit behind, other.before, position, seen)
+
+  checked = ahead.verify_stored(behind.history, 0, fresh) catch _ { return true }
+  if position > min(ahead.latest.position, behind.latest.position) { return true }
+  spec agreed = behind
+  prove if is_known { follows(ahead, agreed, seen) } by {
+    agreement_follows(ahead, agreed, fresh.headers, checked.later().hash, seen)
+  }
+
+  by_ahead.append(make_calls(edit ahead, one.after, position, seen))
+  by_behind.append(make_calls(edit behind, other.after, position, seen))
+  prove if is_known {
+    follows(ahead, agreed, seen) and follows(behind, agreed, seen)
+  }
+
+  prove if is_known {
+    every a in by_ahead { a.can_be_shown_by(ahead, position, seen) }
+  }
+
+  prove if is_known {
+    every b in by_behind { b.can_be_shown_by(behind, position, seen) }
+  }
+
+  prove every a in by_ahead {
+    every b in by_behind {
+      if is_known { a.chain.last() == b.chain.last() }
+    }
+  } by {
+    if is_known {
+      followers_show_alike(
+        agreed,
+        ahead,
+        behind,
+        a.chain[a.chain.size - 1],
+        b.chain[b.chain.size - 1],
+        seen,
+      )
+    }
+  }
+
+  by_ahead.all(a => by_behind.all(b => a.hash == b.hash and a.payload_hash == b.payload_hash))
+}
+
+// Auditors that have followed one honest log always agree, by that log's proof.
+pub fn honest_auditors_agree(log: SkipLog, ahead: Auditor, behind: Auditor) -> Checked {
+  proved require log.has_all(ahead.history.headers), log.has_all(behind.history.headers)
+  proved require behind.latest.position <= ahead.latest.position
+  claim succeeds and result.later() == behind.latest
+
+  fresh = log.build_proof(behind.latest.position, ahead.latest.position)
+  proof own_chains_join(log, ahead, behind.history.headers, 0, fresh.headers, behind.latest.hash)
+  ahead.verify_stored(behind.history, 0, fresh)
 }

@@ -173,39 +173,41 @@ proof fn touches_tail(a: [Header], b: [Header], i: Int, j: Int, tail: Int) {
   }
 }
 
-// A chain that touches an auditor's history shows the same entry as one that the auditor accepts.
-proof fn history_fixes_each_entry(
-  holder: Auditor,
-  accepted: [Header],
-  other: [Header],
-  position: Int,
-  seen: [Header],
-) {
+// Two chains that touch an auditor's history, and end at one position, show the same entry.
+proof fn history_fixes_each_entry(holder: Auditor, a: [Header], b: [Header], seen: [Header]) {
   spec history = holder.history.headers
 
-  require never_collide(seen, seen), is_among(accepted, seen), is_among(other, seen)
-  require is_among(history, seen), is_valid(accepted, position, holder.latest.hash)
-  require is_chain(other), other[other.size - 1].position == position, touches(other, history)
+  require never_collide(seen, seen), is_among(a, seen), is_among(b, seen), is_among(history, seen)
+  require is_chain(a), is_chain(b), a[a.size - 1].position == b[b.size - 1].position
+  require touches(a, history), touches(b, history)
 
-  claim accepted[accepted.size - 1] == other[other.size - 1]
+  claim a[a.size - 1] == b[b.size - 1]
 
-  hash_fixes_header(accepted[0], history[0], holder.latest.hash)
-  prove never_collide(history, accepted) and never_collide(accepted, other)
-  prove every i in 0..other.size {
-    every j in 0..history.size {
-      if other[i] == history[j] { accepted[accepted.size - 1] == other[other.size - 1] }
+  prove never_collide(history, a) and never_collide(history, b)
+  prove never_collide(a, b) and never_collide(b, a)
+  prove every j in 0..history.size {
+    every k in 0..history.size {
+      if a.has(history[j]) and b.has(history[k]) { a[a.size - 1] == b[b.size - 1] }
     }
   } by {
-    if other[i] == history[j] {
-      descends(other, i, other.size - 1)
-      visits_history(history, accepted, 0, 0, j)
-      prove every k in 0..accepted.size {
-        if accepted[k] == history[j] { accepted[accepted.size - 1] == other[other.size - 1] }
-      } by {
-        if accepted[k] == history[j] { end_alike(accepted, other, k, i) }
-      }
+    if a.has(history[j]) and b.has(history[k]) {
+      if j <= k { joins_lower(history, a, b, j, k) } else { joins_lower(history, b, a, k, j) }
     }
   }
+}
+
+// The chain that touches the history higher up comes to the header where the other one does.
+proof fn joins_lower(history: [Header], a: [Header], b: [Header], high: Int, low: Int) {
+  require is_chain(history), auditor.takes_longest_links(history), is_chain(a), is_chain(b)
+  require never_collide(history, a), never_collide(a, b)
+  require a[a.size - 1].position == b[b.size - 1].position
+  require 0 <= high <= low < history.size, a.has(history[high]), b.has(history[low])
+  claim a[a.size - 1] == b[b.size - 1]
+
+  in_b = b.find(history[low]) else 0
+  descends(b, in_b, b.size - 1)
+  visits_history(history, a, high, a.find(history[high]) else 0, low)
+  end_alike(a, b, a.find(history[low]) else 0, in_b)
 }
 
 // No link jumps over a header of a history, so a chain that has joined one visits all of its

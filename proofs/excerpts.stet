@@ -143,5 +143,5 @@ proof fn followers_agree(
   hash_fixes_header(before[0], was.history.headers[0], was.latest.hash)
   descends(before, 0, before.size - 1)
   hash_fixes_header(after[0], now.history.headers[0], now.latest.hash)
-  history_fixes_each_entry(was, before, after, position, seen)
+  history_fixes_each_entry(was, before, after, seen)
 }
