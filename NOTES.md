@@ -16,6 +16,7 @@ None.
 10. Whatever an honest log built for me, I can check later with that log's fresh proof, however far my Auditor has followed it since.
 11. Checking a stored proof or excerpt never changes my Auditor, whether it passes or not.
 12. If an excerpt is built, every position that I named is in it and is withheld.
+13. Two Auditors that compared and agreed never show different versions of an entry, up to the earlier of the two entries that they were at.
 
 ## Other rules
 - A payload can be any bytes, including none, and equal payloads make separate entries.

@@ -120,6 +120,42 @@ fn main() {
 }
 ```
 
+An operator could show two auditors two different pasts, so auditors should compare. The Auditor that's ahead checks the other's saved history as a stored proof of entry 0, with one fresh proof between their entries. If both are at the same entry, either can check the other. Neither Auditor changes.
+
+```stet
+import json
+import audit/skiplog { Auditor, Hash, Proof, SkipLog }
+
+// `history` and `hash` are what the Auditor that's behind saves.
+fn agree(ahead: Auditor, history: Proof, hash: Hash, fresh: Proof) -> Bool {
+  checked = ahead.verify_stored(history, 0, fresh) catch reason {
+    Console.print("no agreement: {reason}")
+    return false
+  }
+
+  checked.later().hash == hash
+}
+
+fn main() {
+  var trail = SkipLog.new()
+  _ = trail.append("ann signed in")
+  published = trail.append("ann signed out")
+  behind = Auditor.new(trail.build_proof(0, 1), published.hash)
+  var ahead = Auditor.new(trail.build_proof(0, 1), published.hash)
+  newer = trail.append("bo signed in")
+  ahead.advance(trail.build_proof(ahead.latest.position, newer.position), newer.hash)
+
+  // The auditor who's behind sends their save, by a way that the operator can't tamper with.
+  (sent, hash) = (json.encode(behind.history), behind.latest.hash)
+
+  // The other asks the operator for a proof from that entry to their own.
+  history = json.decode<Proof>(sent)
+  top = history.headers.first() else return
+  fresh = trail.build_proof(top.position, ahead.latest.position)
+  Console.print("{agree(ahead, history, hash, fresh)}")  // true
+}
+```
+
 demo/main.stet is a longer example of proofs. `stet build demo/main.stet -o tmp/demo` builds it as tmp/demo.
 
 | Call | What it does |
@@ -146,6 +182,8 @@ demo/main.stet is a longer example of proofs. `stet build demo/main.stet -o tmp/
 **Use an Auditor if the operator might cheat.** `verify` alone shows that an old entry precedes a new one, but a new entry's long link could still jump over it to a rewritten past. An Auditor keeps at most 64 headers, and compares every such link with them. To resume later, save `auditor.history` and `auditor.latest.hash`, and pass them to `Auditor.new`.
 
 **Check every proof against the hash that you trust, and not against one that a check returned.** If the operator cheats, the hash in `checked.earlier()` can vouch for another past. Say that entry 8's long link names a forged entry 4. The chain 8, 4 shows the forgery. The chain 8, 7 passes too, and against the hash of 7 that it returns, the chain 7, 6, 4 shows the real entry. Against the hash of 8, the whole chain 8, 7, 6, 4 is refused. So for something that was built against an older entry, use `verify_stored` or `verify_stored_excerpt`. They also check the fresh and the stored chain as one, and fail with `:contradiction` if the two disagree.
+
+**Matching the hash alone isn't enough to compare two Auditors.** With that same entry 8, an Auditor that started at 8 passes the chain 8, 7, and gets exactly the hash that an Auditor at 7 has. Yet one shows the forged entry 4, and the other the real one. So compare as `agree` does above. Any failure means that they haven't agreed, though it may only be that the fresh proof was the wrong one. An agreement covers the entries up to the earlier Auditor's, and nothing after that.
 
 **A `Checked` says only that some check passed.** If one is handed to you, compare `later().hash` with the hash that you trust, and `earlier().position` with the entry that you asked about. Likewise, compare a `CheckedExcerpt`'s `later.hash`, and its entries' positions. The result for a stored proof or excerpt names j, and doesn't show which Auditor checked it, so make that check yourself.
 
@@ -224,14 +262,18 @@ An *honest log* is one that was made by `append`. A *cheating operator* may have
 - Proofs and excerpts that pass against one hash never show two versions of an entry.
 - One Auditor never shows two versions of an entry, however often it moves on. That includes its checks of stored proofs and excerpts.
 
+**Comparing two Auditors**
+- If one passes the other's history by `verify_stored`, they never show different versions of an entry, up to the earlier of the two entries that they were at. That covers what each showed before, and what it shows after moving on.
+- Two Auditors that have followed one honest log always agree, by that log's fresh proof.
+
 **Any input**
 - None of the calls in the table can panic or loop forever.
 
 ## Where the proofs stop
 - They take Stet's own SHA-256 and `idmap` as correct. They don't cover running out of memory, and a check has no size limit, so limit what you read.
-- They start from a hash that you trust, and can't tell where it came from. An operator could give two auditors the hashes of two different logs, so auditors should compare theirs.
+- They start from a hash that you trust, and can't tell where it came from. An operator could give two auditors the hashes of two different logs, so auditors should compare their Auditors, as shown above.
 - A check that passes doesn't show that the log is honest. The operator may be hiding a bad link, or be unable to prove some entry.
-- Against a cheating operator, they cover checks against one hash, or by one Auditor. They don't extend to a hash that a check returned, as explained above.
+- Against a cheating operator, they cover checks against one hash, by one Auditor, or by two that have agreed. They don't extend to a hash that a check returned, as explained above.
 - An Auditor that you start afresh, or resume from an older save, can be shown another version of an entry that you checked before. So keep one Auditor, move it on by `advance` or `catch_up`, and save it each time that it moves.
 
 ## What's only tested
@@ -241,6 +283,6 @@ An *honest log* is one that was made by `append`. A *cheating operator* may have
 - That a proof or an excerpt stays the same as the log grows.
 - That an excerpt has no earlier hash that its stretch doesn't link to, and that `withheld()` is in order.
 - That an Auditor that caught up equals one that advanced by the log's proof.
-- That the examples above print what they say, and that each one's Auditor refuses a rewritten log. test/readme.sh runs them.
+- That the examples above print what they say, that each one's Auditor refuses a rewritten log, and that `agree` exposes a forged long link. test/readme.sh runs them.
 - The JSON and hex forms, and which reason and message a failure gives.
 - The hashes are also compared with values from Python's hashlib, and test/large.sh runs a million entries, with limits on an excerpt's size and time, and on the time to check a stored one. The times and memory above were measured by hand.
