@@ -640,3 +640,57 @@ test "auditors don't agree if a long link jumps to another past, though their ha
   expect ahead.verify(fresh, 7).earlier() == behind.latest
   expect compare(ahead, behind, fresh) fails :contradiction(:conflicting_links(4))
 }
+
+// Returns a proof from `latest` to an entry 2^62 that doesn't exist. Making it takes only the
+// auditor's history, which is any proof of entry 0.
+fn made_up_growth(history: Proof) -> Proof {
+  filler = hash_payload("any")
+  var known = Map.of(history.headers, found => (found.position, found.hash()))
+  var chain: List<Header> = [history.headers[0]]
+  while chain[0].position < 1 << 62 {
+    position = chain[0].position + (1 << chain[0].position.trailing_zeros())
+    listed = List.filled_by(links.count(position), level => {
+      target = position - (1 << level)
+      Link { position: target, hash: known.get(target) else filler }
+    })
+
+    chain.insert(0, Header { position, payload_hash: filler, links: listed })
+    known[position] = chain[0].hash()
+  }
+
+  Proof { headers: chain }
+}
+
+fn refusal_of<E: Shown>(call: fn() fails E) -> Text {
+  call() catch reason { return "{reason}" }
+  "passed"
+}
+
+test "an auditor that trusted a made-up hash says where the real log's proof had to end" {
+  log = short_log(14)
+  saved = auditor_at(log, 12)
+  made_up = made_up_growth(saved.history)
+  var auditor = copy saved
+  auditor.advance(made_up, made_up.headers[0].hash())
+  expect refusal_of(() => auditor.advance(log.build_proof(12, 13), hash_at(log, 13)))
+    == "the proof ends at entry 12, but had to end at entry {1 << 62}"
+
+  // An older save is the way back.
+  auditor = Auditor.new(saved.history, saved.latest.hash)
+  expect auditor.advance(log.build_proof(12, 13), hash_at(log, 13)) succeeds
+}
+
+test "a proof that ends at the wrong entry is refused by naming both entries" {
+  log = short_log()
+  var at_6 = auditor_at(log, 6)
+  at_12 = auditor_at(log, 12)
+  expect refusal_of(() => at_6.advance(log.build_proof(5, 12), hash_at(log, 12)))
+    == "the proof ends at entry 5, but had to end at entry 6"
+  expect refusal_of(() => { _ = at_12.verify(log.build_proof(2, 12), 3) })
+    == "the proof ends at entry 2, but had to end at entry 3"
+
+  stored = log.build_excerpt(3, 5, 9)
+  expect refusal_of(() => {
+    _ = at_12.verify_stored_excerpt(stored, 3, 5, log.build_proof(8, 12))
+  }) == "the fresh proof is rejected: the proof ends at entry 8, but had to end at entry 9"
+}
