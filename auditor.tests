@@ -694,3 +694,44 @@ test "a proof that ends at the wrong entry is refused by naming both entries" {
     _ = at_12.verify_stored_excerpt(stored, 3, 5, log.build_proof(8, 12))
   }) == "the fresh proof is rejected: the proof ends at entry 8, but had to end at entry 9"
 }
+
+fn expect_names(reason: Str, positions: [Int]) {
+  words = reason.replace(",", "").words().map(word => copy word)
+  for position in positions { expect words.has("{position}") }
+}
+
+test "whichever call refuses a chain for where it ends names that entry, and the right one" {
+  log = short_log()
+  trusted = hash_at(log, 12)
+  at_12 = auditor_at(log, 12)
+  end = each(0..12)
+  wanted = each(0..12)
+  if end == wanted { return }
+
+  chain = log.build_proof(end, 12)
+  period = log.build_excerpt(end, end, 12)
+  fresh = log.build_proof(12, 12)
+  var follower = auditor_at(log, wanted)
+  reasons: List<Text> = [
+    refusal_of(() => { _ = chain.verify(wanted, trusted) }),
+    refusal_of(() => { _ = at_12.verify(chain, wanted) }),
+    refusal_of(() => follower.advance(chain, trusted)),
+    refusal_of(() => { _ = at_12.verify_stored(chain, wanted, fresh) }),
+    refusal_of(() => { _ = at_12.verify_stored(follower.history, 0, chain) }),
+    refusal_of(() => {
+      _ = at_12.verify_stored_excerpt(log.build_excerpt(0, 0, wanted), 0, 0, chain)
+    }),
+    // An excerpt's chain is a proof too.
+    refusal_of(() => { _ = period.verify(wanted, wanted, trusted) }),
+    refusal_of(() => { _ = at_12.verify_excerpt(period, wanted, wanted) }),
+    refusal_of(() => {
+      _ = at_12.verify_stored_excerpt(period, wanted, wanted, fresh)
+    }),
+    refusal_of(() => { _ = follower.catch_up(period, trusted) }),
+  ]
+
+  expect_names(each(reasons), [end, wanted])
+  if end > 0 {
+    expect_names(refusal_of(() => { _ = Auditor.new(chain, trusted) }), [end, 0])
+  }
+}
