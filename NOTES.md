@@ -22,6 +22,7 @@ None.
 - A payload can be any bytes, including none, and equal payloads make separate entries.
 - A proof or an excerpt stays the same as the log grows.
 - An Auditor never moves backward.
+- A proof that's refused for ending at the wrong entry has a reason that names both where it ends and where it had to end. Likewise, the reason for an excerpt of the wrong stretch names the stretch that it had to be.
 - There's a proof from an entry to itself, of a single header. So a checked proof means "at or before", and a caller who needs "strictly before" compares the two positions.
 - A link that an auditor "can't vouch for" is one that its header doesn't list, or one that gives an entry another hash than the rest of the proof or excerpt does, even if the chain doesn't follow it, and even if that entry is before the excerpt's stretch. For an Auditor, it's also one that contradicts what it accepted earlier.
 - "Precedes" doesn't carry over from one proof to another. If the operator cheats, "7 precedes 8" and "4 precedes 7" can both pass, while 8's long link names another entry 4. An Auditor catches that if it accepted 7 before 8.

@@ -181,6 +181,10 @@ demo/main.stet is a longer example of proofs. `stet build demo/main.stet -o tmp/
 
 **Use an Auditor if the operator might cheat.** `verify` alone shows that an old entry precedes a new one, but a new entry's long link could still jump over it to a rewritten past. An Auditor keeps at most 64 headers, and compares every such link with them. To resume later, save `auditor.history` and `auditor.latest.hash`, and pass them to `Auditor.new`.
 
+**Moving on shows nothing about who sent the hash.** Anyone who has one proof of entry 0 can make up later entries, even up to 2^62, that `advance` or `catch_up` accepts. So make sure of a hash before you pass it in. An Auditor that has moved to a made-up entry refuses the real log from then on, and says that the proof had to end at that entry.
+
+**Keep your older saves, since they're the only way back.** An Auditor that's resumed from one forgets all that it accepted after that save, and any agreement that it reached since. It still holds the operator to the entries up to the saved one, but can be shown another version of any later entry, even one that you've checked.
+
 **Check every proof against the hash that you trust, and not against one that a check returned.** If the operator cheats, the hash in `checked.earlier()` can vouch for another past. Say that entry 8's long link names a forged entry 4. The chain 8, 4 shows the forgery. The chain 8, 7 passes too, and against the hash of 7 that it returns, the chain 7, 6, 4 shows the real entry. Against the hash of 8, the whole chain 8, 7, 6, 4 is refused. So for something that was built against an older entry, use `verify_stored` or `verify_stored_excerpt`. They also check the fresh and the stored chain as one, and fail with `:contradiction` if the two disagree.
 
 **Matching the hash alone isn't enough to compare two Auditors.** With that same entry 8, an Auditor that started at 8 passes the chain 8, 7, and gets exactly the hash that an Auditor at 7 has. Yet one shows the forged entry 4, and the other the real one. So compare as `agree` does above. Any failure means that they haven't agreed, though it may only be that the fresh proof was the wrong one. An agreement covers the entries up to the earlier Auditor's, and nothing after that.
@@ -274,7 +278,7 @@ An *honest log* is one that was made by `append`. A *cheating operator* may have
 - They start from a hash that you trust, and can't tell where it came from. An operator could give two auditors the hashes of two different logs, so auditors should compare their Auditors, as shown above.
 - A check that passes doesn't show that the log is honest. The operator may be hiding a bad link, or be unable to prove some entry.
 - Against a cheating operator, they cover checks against one hash, by one Auditor, or by two that have agreed. They don't extend to a hash that a check returned, as explained above.
-- An Auditor that you start afresh, or resume from an older save, can be shown another version of an entry that you checked before. So keep one Auditor, move it on by `advance` or `catch_up`, and save it each time that it moves.
+- An Auditor that you start afresh, or resume from an older save, can be shown another version of an entry that you checked before. So keep one Auditor, move it on by `advance` or `catch_up`, and add a save each time that it moves.
 
 ## What's only tested
 - That an importer can't build, edit or decode a `Checked`, a `CheckedExcerpt`, a `CheckedEntry` or an `Auditor`. The compiler enforces that, and test/misuse.sh expects it to refuse each attempt.

@@ -35,7 +35,7 @@ test "an auditor resumes from what it saved, even if it was given a long chain" 
 
 test "an auditor needs a history that goes back to entry 0" {
   log = log_of(8)
-  expect Auditor.new(log.build_proof(4, 7), hash_at(log, 7)) fails :wrong_end(4)
+  expect Auditor.new(log.build_proof(4, 7), hash_at(log, 7)) fails :wrong_end(4, 0)
 }
 
 test "an auditor at the highest position keeps 64 headers" {
@@ -61,8 +61,8 @@ test "a rewritten, shortened or skipped history is refused, and changes nothing"
   forged = log_of(14, forged_at: each(0..=7))
   var auditor = auditor_at(honest, 7)
   expect auditor.advance(forged.build_proof(7, 13), hash_at(forged, 13)) fails :hash_mismatch(7)
-  expect auditor.advance(honest.build_proof(6, 6), hash_at(honest, 6)) fails :wrong_end(6)
-  expect auditor.advance(honest.build_proof(0, 13), hash_at(honest, 13)) fails :wrong_end(0)
+  expect auditor.advance(honest.build_proof(6, 6), hash_at(honest, 6)) fails :wrong_end(6, 7)
+  expect auditor.advance(honest.build_proof(0, 13), hash_at(honest, 13)) fails :wrong_end(0, 7)
   expect auditor.verify(forged.build_proof(0, 7), 0) fails :untrusted_start
   expect auditor == auditor_at(honest, 7)
 }
@@ -242,11 +242,16 @@ test "an auditor doesn't catch up by an excerpt that starts or ends elsewhere" {
   log = short_log()
   trusted = hash_at(log, 12)
   var auditor = auditor_at(log, 6)
-  expect auditor.catch_up(log.build_excerpt(5, 12, 12), trusted) fails :wrong_stretch(8, 12)
-  expect auditor.catch_up(log.build_excerpt(7, 12, 12), trusted) fails :wrong_stretch(6, 12)
-  expect auditor.catch_up(log.build_excerpt(6, 11, 12), trusted) fails :wrong_stretch(6, 11)
+  expect auditor.catch_up(log.build_excerpt(5, 12, 12), trusted) fails :wrong_stretch(8, 12, 6, 12)
+  expect auditor.catch_up(log.build_excerpt(7, 12, 12), trusted) fails :wrong_stretch(6, 12, 6, 12)
+  expect auditor.catch_up(log.build_excerpt(6, 11, 12), trusted) fails :wrong_stretch(6, 11, 6, 12)
   expect auditor.catch_up(log.build_excerpt(6, 11, 11), trusted) fails :bad_chain(:untrusted_start)
-  expect auditor.catch_up(log.build_excerpt(5, 5, 5), hash_at(log, 5)) fails :wrong_stretch(1, 5)
+  expect auditor.catch_up(log.build_excerpt(5, 5, 5), hash_at(log, 5)) fails :wrong_stretch(
+    1,
+    5,
+    6,
+    5,
+  )
 
   var no_chain = log.build_excerpt(6, 12, 12)
   no_chain.chain.headers.clear()
@@ -343,7 +348,7 @@ test "a stored proof is checked after the auditor has moved on" {
   expect checked.earlier() == Link { position: 2, hash: hash_at(log, 2) }
   expect checked.later() == Link { position: 6, hash: hash_at(log, 6) }
   expect checked.has_payload("e2")
-  expect auditor.verify_stored(stored, 3, fresh) fails :bad_stored_proof(:wrong_end(2))
+  expect auditor.verify_stored(stored, 3, fresh) fails :bad_stored_proof(:wrong_end(2, 3))
   expect auditor.verify(stored, 2) fails :untrusted_start
   expect auditor == auditor_at(log, 12)
 }
@@ -369,8 +374,8 @@ test "a stored proof or excerpt needs a fresh proof from its own entry to the la
   stored = log.build_proof(3, 9)
   period = log.build_excerpt(3, 5, 9, withhold: [4])
   (fresh, reason) = each(
-    (log.build_proof(8, 12), Rejection.wrong_end(8)),
-    (log.build_proof(10, 12), Rejection.wrong_end(10)),
+    (log.build_proof(8, 12), Rejection.wrong_end(8, 9)),
+    (log.build_proof(10, 12), Rejection.wrong_end(10, 9)),
     (log.build_proof(9, 11), Rejection.untrusted_start),
     (chain_of(log, [12, 9]), Rejection.unlisted_hop(12, 9)),
     (chain_of(log, []), Rejection.empty),
@@ -463,7 +468,7 @@ test "a stored excerpt is refused if it's altered, or isn't the stretch asked fo
   fresh = log.build_proof(9, 12)
   var stored = log.build_excerpt(3, 5, 9, withhold: [4])
   expect auditor.verify_stored_excerpt(stored, 3, 6, fresh) fails :bad_stored_excerpt(
-    :wrong_stretch(3, 5)
+    :wrong_stretch(3, 5, 3, 6)
   )
 
   stored.contents[0] = :payload(copy "E3".bytes)
@@ -674,6 +679,9 @@ test "an auditor that trusted a made-up hash says where the real log's proof had
   auditor.advance(made_up, made_up.headers[0].hash())
   expect refusal_of(() => auditor.advance(log.build_proof(12, 13), hash_at(log, 13)))
     == "the proof ends at entry 12, but had to end at entry {1 << 62}"
+  expect refusal_of(() => {
+    _ = auditor.catch_up(log.build_excerpt(12, 13, 13), hash_at(log, 13))
+  }) == "the excerpt has 2 entries up to entry 13, but had to run from entry {1 << 62} to entry 13"
 
   // An older save is the way back.
   auditor = Auditor.new(saved.history, saved.latest.hash)

@@ -29,8 +29,8 @@ pub Excerpt is Json
 // Why an excerpt was rejected. It's a type of its own so that a match on a Rejection needs no cases
 // that a proof can't fail with.
 pub type BadExcerpt =
-  // The excerpt has this many entries and ends at `last`, which isn't what was asked for.
-  | wrong_stretch(size: Size, last: Position)
+  // The excerpt has this many entries and ends at `last`, but had to be the wanted stretch.
+  | wrong_stretch(size: Size, last: Position, wanted_first: Int, wanted_last: Int)
   // It doesn't have one hash for each earlier entry that the stretch links to.
   | wrong_hash_count
   // Its contents and earlier hashes don't lead to the header that its chain ends with.
@@ -41,9 +41,9 @@ pub type BadExcerpt =
 pub BadExcerpt is Shown {
   fn text(self) -> Text {
     match self {
-      :wrong_stretch(size, last) =>
+      :wrong_stretch(size, last, wanted_first, wanted_last) =>
         "the excerpt has {size.with_noun("entry", "entries")} up to entry {last}, "
-          + "and isn't the stretch asked for"
+          + "but had to run from entry {wanted_first} to entry {wanted_last}"
       :wrong_hash_count => "the excerpt has too few or too many hashes of earlier entries"
       :altered => "the excerpt's entries don't match the header of its last one"
       :bad_chain(reason) => "the excerpt's chain is rejected: {reason}"
@@ -173,7 +173,7 @@ internal fn Excerpt.to_proof(self, first: Int, last: Int) -> Proof fails BadExce
 
   end = @chain.headers.last() else fail :bad_chain(:empty)
   if end.position != last or not 0 <= first <= last or @contents.size - 1 != last - first {
-    fail :wrong_stretch(@contents.size, end.position)
+    fail :wrong_stretch(@contents.size, end.position, first, last)
   }
 
   var stretch = @rebuild(first, last)

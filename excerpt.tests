@@ -100,8 +100,8 @@ test "an entry can't be dropped, repeated, moved or altered" {
   repeated.contents.insert(2, honest.contents[2])
   moved.contents.swap(1, 2)
   altered.contents[2] = :payload(copy "E7".bytes)
-  expect dropped.verify(5, 9, trusted) fails :wrong_stretch(4, 9)
-  expect repeated.verify(5, 9, trusted) fails :wrong_stretch(6, 9)
+  expect dropped.verify(5, 9, trusted) fails :wrong_stretch(4, 9, 5, 9)
+  expect repeated.verify(5, 9, trusted) fails :wrong_stretch(6, 9, 5, 9)
   expect moved.verify(5, 9, trusted) fails :altered
   expect altered.verify(5, 9, trusted) fails :altered
 }
@@ -114,7 +114,12 @@ test "an excerpt passes only as the stretch that it is, against its own hash" {
   first = each(Int.min_value(), -1, 0, 4, 5, 6, 9, 10, Int.max_value())
   last = each(Int.min_value(), 5, 8, 9, 10, 1 << 62, Int.max_value())
   if (first, last) != (5, 9) {
-    expect sent.verify(first, last, hash_at(log, 12)) fails :wrong_stretch(5, 9)
+    expect sent.verify(first, last, hash_at(log, 12)) fails BadExcerpt.wrong_stretch(
+      5,
+      9,
+      first,
+      last,
+    )
   }
 }
 
@@ -125,7 +130,7 @@ test "an excerpt needs a chain, an entry and just the earlier hashes that it lin
   expect Excerpt { ..sent, chain: Proof { headers: [] } }.verify(5, 9, trusted) fails :bad_chain(
     :empty
   )
-  expect Excerpt { ..sent, contents: [] }.verify(10, 9, trusted) fails :wrong_stretch(0, 9)
+  expect Excerpt { ..sent, contents: [] }.verify(10, 9, trusted) fails :wrong_stretch(0, 9, 10, 9)
 
   earlier_hashes =
     each(sent.earlier_hashes.filter(hash => hash != log.hash(0)), sent.earlier_hashes + [trusted])
@@ -242,8 +247,8 @@ test "an excerpt at the highest position can be checked" {
 }
 
 test "each refusal says what's wrong" {
-  expect "{BadExcerpt.wrong_stretch(4, 9)}"
-    == "the excerpt has 4 entries up to entry 9, and isn't the stretch asked for"
+  expect "{BadExcerpt.wrong_stretch(4, 9, 5, 9)}"
+    == "the excerpt has 4 entries up to entry 9, but had to run from entry 5 to entry 9"
   expect "{BadExcerpt.wrong_hash_count}"
     == "the excerpt has too few or too many hashes of earlier entries"
   expect "{BadExcerpt.altered}" == "the excerpt's entries don't match the header of its last one"

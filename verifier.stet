@@ -9,11 +9,11 @@ pub data Proof { headers: List<Header> }
 
 pub Proof is Json
 
-// Why a proof was rejected. Positions are the ones that the proof's headers give.
+// Why a proof was rejected. Apart from `wanted`, positions are the ones that its headers give.
 pub type Rejection =
   | empty
-  // The chain ends at some other entry than the one that was asked about.
-  | wrong_end(position: Position)
+  // The chain ends at `position`, but had to end at `wanted`.
+  | wrong_end(position: Position, wanted: Int)
   // The first header doesn't have the trusted hash.
   | untrusted_start
   // A header doesn't list just the links that its position calls for.
@@ -29,7 +29,8 @@ pub Rejection is Shown {
   fn text(self) -> Text {
     match self {
       :empty => "the proof has no headers"
-      :wrong_end(position) => "the proof ends at entry {position}, and not at the one asked about"
+      :wrong_end(position, wanted) =>
+        "the proof ends at entry {position}, but had to end at entry {wanted}"
       :untrusted_start => "the proof's first header doesn't have the trusted hash"
       :malformed_header(position) => "the header of entry {position} lists the wrong links"
       :unlisted_hop(from, to) => "entry {from} doesn't link to entry {to}"
@@ -89,7 +90,7 @@ pub fn Proof.verify(self, earlier: Int, trusted: Hash) -> Checked fails Rejectio
   first = @headers.first() else fail :empty
   last = @headers[@headers.size - 1]
   if first.hash() != trusted { fail :untrusted_start }
-  if last.position != earlier { fail :wrong_end(last.position) }
+  if last.position != earlier { fail :wrong_end(last.position, earlier) }
   for header in @headers {
     if not header.is_well_formed() { fail :malformed_header(header.position) }
   }

@@ -28,9 +28,9 @@ test "a chain has to start and end where the auditor asked" {
   trusted = hash_at(log, 8)
   expect chain_of(log, []).verify(3, trusted) fails :empty
   expect chain_of(log, [4, 3]).verify(3, trusted) fails :untrusted_start
-  expect chain_of(log, [8, 4]).verify(3, trusted) fails :wrong_end(4)
-  expect chain_of(log, [8, 4, 3, 2]).verify(3, trusted) fails :wrong_end(2)
-  expect chain_of(log, [8, 0]).verify(-1, trusted) fails :wrong_end(0)
+  expect chain_of(log, [8, 4]).verify(3, trusted) fails :wrong_end(4, 3)
+  expect chain_of(log, [8, 4, 3, 2]).verify(3, trusted) fails :wrong_end(2, 3)
+  expect chain_of(log, [8, 0]).verify(-1, trusted) fails :wrong_end(0, -1)
 }
 
 test "a chain can't skip a header, repeat one or go forward" {
@@ -118,7 +118,7 @@ test "the highest positions can be checked" {
 
 test "each rejection says what's wrong, and where" {
   expect "{Rejection.empty}" == "the proof has no headers"
-  expect "{Rejection.wrong_end(4)}" == "the proof ends at entry 4, and not at the one asked about"
+  expect "{Rejection.wrong_end(4, 3)}" == "the proof ends at entry 4, but had to end at entry 3"
   expect "{Rejection.untrusted_start}" == "the proof's first header doesn't have the trusted hash"
   expect "{Rejection.malformed_header(7)}" == "the header of entry 7 lists the wrong links"
   expect "{Rejection.unlisted_hop(8, 3)}" == "entry 8 doesn't link to entry 3"
