@@ -136,7 +136,7 @@ pub fn Excerpt.verify(self, first: Int, last: Int, trusted: Hash) -> CheckedExce
   // This follows from the above, but only a short claim can remove a caller's guard.
   claim if succeeds { result.entries.size > 0 }
 
-  whole = @to_proof(first, last)
+  whole = @to_proof(first, last, proof_only(trusted))
   checked = whole.verify(first, trusted) catch reason { fail :bad_chain(reason) }
 
   var entries = List<CheckedEntry>()
@@ -162,7 +162,13 @@ pub fn Excerpt.verify(self, first: Int, last: Int, trusted: Hash) -> CheckedExce
 }
 
 // Returns the chain, continued through every entry from `last` back to `first`. It isn't checked.
-internal fn Excerpt.to_proof(self, first: Int, last: Int) -> Proof fails BadExcerpt {
+internal fn Excerpt.to_proof(self, first: Int, last: Int, trusted: ProofOnly<Hash>) -> Proof
+    fails BadExcerpt {
+  // The headers take several times the excerpt's memory, so they're never built for one whose own
+  // chain doesn't pass.
+  proved require @chain.headers.last() is some(end)
+    and is_valid(@chain.headers, end.position, trusted)
+
   claim if succeeds { @stands_for(result.headers, first, last) }
   claim every whole: Proof {
     if @stands_for(whole.headers, first, last) { succeeds and result == whole }

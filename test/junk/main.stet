@@ -18,44 +18,79 @@ fn main() {
     return
   }
 
-  sent = json.decode<Excerpt>(io.read("{file}"))
+  text = io.read("{file}")
+  sent = json.decode<Excerpt>(text)
   after_reading = peak_memory()
-  if passes(action.text(), sent, log) { panic("{action} passed the {kind} excerpt") }
+
+  // A conflict is only reached under the hash of the chain that has it.
+  trusted = if kind.text() == "conflict" {
+    sent.chain.headers[0].hash()
+  } else {
+    auditor_at(log, 12).latest.hash
+  }
+
+  if passes(action.text(), sent, log, trusted) { panic("{action} passed the {kind} excerpt") }
   peak = peak_memory()
+
+  // The text is read again, as a caller's might be, so that the check can't reuse its memory.
+  if not text.ends_with("}") { panic("the file is cut short") }
   Console.print("{action} of {kind}: {after_reading >> 20} MB to read, {peak >> 20} MB to refuse")
   if peak > after_reading + after_reading / 4 { panic("that's over a quarter more") }
 }
 
+// The first two kinds have their bulk in their contents, and the others in their headers.
 fn made_up(kind: Str, log: SkipLog) -> Excerpt {
-  end = Header {
-    position: size - 1,
-    payload_hash: zeros,
-    links: [Link { position: size - 2, hash: zeros }],
-  }
-
-  headers: List<Header> = match kind {
-    "plain" => [end]
-    "real_start" => log.build_proof(12, 12).headers + [end]
+  real = log.build_proof(12, 12).headers
+  link = Link { position: size - 2, hash: zeros }
+  end = Header { position: size - 1, payload_hash: zeros, links: [link] }
+  crowded = Header { ..end, links: List.filled(300_000, link) }
+  (headers, count): (List<Header>, Size) = match kind {
+    "plain" => ([end], size)
+    "real_start" => (real + [end], size)
+    "many_links" => ([Header { ..crowded, position: 12 }, end], 1)
+    "many_links_later" => (real + [crowded], 1)
+    "many_headers" => (real + List.filled(150_000, end), 1)
+    "conflict" => (conflicting_chain(), 1)
     else => panic("there's no kind {kind}")
   }
 
   Excerpt {
     chain: Proof { headers },
     earlier_hashes: [],
-    contents: List.filled(size, Content.payload([])),
+    contents: List.filled(count, Content.payload([])),
   }
 }
 
-fn passes(check: Str, sent: Excerpt, log: SkipLog) -> Bool {
-  trusted = log.hash(12) else panic("entry 12 is missing")
-  at_12 = Auditor.new(log.build_proof(0, 12), trusted)
-  start = log.build_proof(0, 0)
-  var at_0 = Auditor.new(start, start.headers[0].hash())
-  fresh = log.build_proof(12, 12)
+// Every hop is sound, and only the last headers have links that conflict.
+fn conflicting_chain() -> List<Header> {
+  var headers = List<Header>(), hashes = List<Hash>()
+  for position in 0..120_000 {
+    count = if position == 0 { 0 } else { position.trailing_zeros() + 1 }
+    var listed = List.filled_by(count, level => {
+      Link { position: position - (1 << level), hash: hashes[position - (1 << level)] }
+    })
+
+    if position == 2 { listed[1].hash = zeros }
+    header = Header { position, payload_hash: zeros, links: listed }
+    hashes.push(header.hash())
+    headers.push(header)
+  }
+
+  headers.reverse()
+  headers
+}
+
+// Asks for just the stretch that the excerpt claims to be, which gets furthest into the check.
+fn passes(check: Str, sent: Excerpt, log: SkipLog, trusted: Hash) -> Bool {
+  last = sent.chain.headers[sent.chain.headers.size - 1].position
+  first = last + 1 - sent.contents.size
+  at_12 = auditor_at(log, 12)
+  var at_0 = auditor_at(log, 0)
   _ = match check {
-    "verify" => sent.verify(0, size - 1, trusted)
-    "verify_excerpt" => at_12.verify_excerpt(sent, 0, size - 1)
-    "verify_stored_excerpt" => at_12.verify_stored_excerpt(sent, 0, size - 1, fresh)
+    "verify" => sent.verify(first, last, trusted)
+    "verify_excerpt" => at_12.verify_excerpt(sent, first, last)
+    "verify_stored_excerpt" =>
+      at_12.verify_stored_excerpt(sent, first, last, log.build_proof(12, 12))
     "catch_up" => at_0.catch_up(sent, trusted)
     else => panic("there's no check {check}")
   } catch _ {
@@ -64,6 +99,11 @@ fn passes(check: Str, sent: Excerpt, log: SkipLog) -> Bool {
   }
 
   true
+}
+
+fn auditor_at(log: SkipLog, position: Int) -> Auditor {
+  history = log.build_proof(0, position)
+  Auditor.new(history, history.headers[0].hash())
 }
 
 fn peak_memory() -> Int {
