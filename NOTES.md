@@ -29,6 +29,7 @@ None.
 - The limit on a proof's length binds only building. The check accepts any chain of listed links, in a proof or an excerpt, in time that's proportional to its length. So a caller has to limit the size of what it reads.
 - An excerpt of a to b against j is built exactly when a ≤ b ≤ j, all are in the log, and every position to withhold is from a to b. Besides each payload, or its hash if it's withheld, it carries a proof from b to j and at most 64 hashes. Building and checking it take time in proportion to its size.
 - Positions to withhold may come in any order. Repeats are ignored. If some are outside the stretch, the reason names the first of them in the list, unless there's another reason to build nothing.
+- An excerpt whose own headers don't pass against the trusted hash is refused with little more memory than reading it takes, by every check that takes one. If it has other faults too, the reason may be any true one.
 - An excerpt passes only as the very stretch that was asked for, and not as a part of a wider one.
 - An Auditor catches up only by an excerpt that runs from its latest entry to the newly trusted one, and gets the entries after the old latest. A refusal changes nothing.
 - An Auditor checks a stored proof or excerpt that was built against any entry j up to its latest, given a fresh proof from j to its latest. It needn't have stopped at j. The result is the one that the stored one gives against j's hash, and the time is in proportion to the size of the two.

@@ -136,6 +136,7 @@ pub fn Excerpt.verify(self, first: Int, last: Int, trusted: Hash) -> CheckedExce
   // This follows from the above, but only a short claim can remove a caller's guard.
   claim if succeeds { result.entries.size > 0 }
 
+  @check_own_chain(trusted) catch reason { fail :bad_chain(reason) }
   whole = @to_proof(first, last, proof_only(trusted))
   checked = whole.verify(first, trusted) catch reason { fail :bad_chain(reason) }
 
@@ -161,13 +162,22 @@ pub fn Excerpt.verify(self, first: Int, last: Int, trusted: Hash) -> CheckedExce
   }
 }
 
+// Checks just the headers that were sent, wherever they end.
+fn Excerpt.check_own_chain(self, trusted: Hash) fails Rejection {
+  claim succeeds == @has_valid_chain(trusted)
+
+  // Hashing a header copies its links, and a made-up one can have any number of them.
+  top = @chain.headers.first() else fail :empty
+  if not top.is_well_formed() { fail :malformed_header(top.position) }
+  _ = @chain.verify(@chain.headers[@chain.headers.size - 1].position, trusted)
+}
+
 // Returns the chain, continued through every entry from `last` back to `first`. It isn't checked.
 internal fn Excerpt.to_proof(self, first: Int, last: Int, trusted: ProofOnly<Hash>) -> Proof
     fails BadExcerpt {
   // The headers take several times the excerpt's memory, so they're never built for one whose own
   // chain doesn't pass.
-  proved require @chain.headers.last() is some(end)
-    and is_valid(@chain.headers, end.position, trusted)
+  proved require @has_valid_chain(trusted)
 
   claim if succeeds { @stands_for(result.headers, first, last) }
   claim every whole: Proof {
@@ -253,6 +263,11 @@ fn Content.shown(self) -> List<u8>? {
     :payload(bytes) => bytes
     :withheld(_) => none
   }
+}
+
+// Whether the headers that were sent pass as a proof of the last of them.
+pub spec fn Excerpt.has_valid_chain(self, trusted: Hash) -> Bool {
+  @chain.headers.last() is some(end) and is_valid(@chain.headers, end.position, trusted)
 }
 
 // Whether this excerpt is the short form of these headers, with `first` to `last` as its stretch.
