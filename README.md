@@ -219,6 +219,8 @@ An `Excerpt` can be sent as JSON too, with its payloads in base64:
 
 `chain` is the proof from b to j, and `earlier_hashes` has the hash of each entry before a that the stretch links to, nearest first. From these the check rebuilds the header of every entry from a to b. It continues the chain through all of them, and checks the result as a proof.
 
+The headers that were sent are checked first. If they don't pass against the trusted hash, the excerpt is refused with little more memory than reading it took. Once they do pass, checking it can take several times as much, even if its contents turn out to be made up.
+
 ## What's proved
 An *honest log* is one that was made by `append`. A *cheating operator* may have made up every header. The rules suppose that nobody finds a SHA-256 collision.
 
@@ -245,6 +247,7 @@ An *honest log* is one that was made by `append`. A *cheating operator* may have
   - It's the stretch that was asked for, with the right number of earlier hashes.
   - The header that it rebuilds for b is the one that its chain ends with.
   - Its chain, continued through every rebuilt header, passes as a proof.
+- No check rebuilds a header for an excerpt whose own headers don't pass against the trusted hash, or for a stored one, against j's.
 - Every entry of a `CheckedExcerpt` comes from a chain that passes against `later.hash`.
 - Against an honest log's hash, the result is exactly that log's entries a to b, in order. Each has its real hash, and either shows its true payload or is listed by `withheld()`. `has_payload` is true for its payload and no other.
 
@@ -288,5 +291,6 @@ An *honest log* is one that was made by `append`. A *cheating operator* may have
 - That an excerpt has no earlier hash that its stretch doesn't link to, and that `withheld()` is in order.
 - That an Auditor that caught up equals one that advanced by the log's proof.
 - That the examples above print what they say, that each one's Auditor refuses a rewritten log, and that `agree` exposes a forged long link. test/readme.sh runs them.
+- That an excerpt whose own headers don't pass is refused with at most a quarter more memory than reading it takes. test/junk.sh measures that for each check, on about 30 MB of junk.
 - The JSON and hex forms, and which reason and message a failure gives.
 - The hashes are also compared with values from Python's hashlib, and test/large.sh runs a million entries, with limits on an excerpt's size and time, and on the time to check a stored one. The times and memory above were measured by hand.

@@ -101,12 +101,7 @@ pub fn Proof.verify(self, earlier: Int, trusted: Hash) -> Checked fails Rejectio
     check_hop(@headers[at - 1], @headers[at])
   }
 
-  listed = @headers.flat_map(header => header.links)
-  prove every header in @headers {
-    every link in header.links { listed.has(link) }
-  }
-
-  check_links_agree(listed)
+  check_links_agree(@headers)
 
   findings = Findings {
     earlier: Link { position: last.position, hash: last.hash() },
@@ -130,21 +125,34 @@ fn check_hop(from: Header, to: Header) fails Rejection {
 
 // Links that the chain doesn't follow are compared too. Otherwise an operator could point a long
 // link at one version of an entry and the short links at another, and prove both from one hash.
-fn check_links_agree(listed: [Link]) fails Rejection {
-  claim succeeds == every a in listed {
-    every b in listed {
-      if a.position == b.position { a.hash == b.hash }
-    }
-  }
+fn check_links_agree(headers: [Header]) fails Rejection {
+  proved require every header in headers { header.is_well_formed() }
+  proved require every at in 1..headers.size { headers[at].position < headers[at - 1].position }
+  claim succeeds == links_agree(headers)
 
-  var hashes = Map<Position, Hash>()
-  for done, link in listed {
-    invariant every seen in listed[..done] { hashes.get(seen.position) == seen.hash }
-    invariant every position, hash in hashes { listed.has(Link { position, hash }) }
-
-    if hashes.get_or_insert(link.position, link.hash) != link.hash {
-      fail :conflicting_links(link.position)
+  // Only a link that reaches past a header can name an entry that the rest of the chain links to.
+  // At most one of each length does, so this stays small however long the chain is.
+  var passing = List<Link>()
+  for done, header in headers {
+    invariant links_agree(headers[..done])
+    invariant every link in passing {
+      any seen in headers[..done] { seen.links.has(link) }
     }
+
+    invariant every seen in headers[..done] {
+      every link in seen.links {
+        passing.has(link) or link.position >= headers[done - 1].position
+      }
+    }
+
+    passing.retain(link => link.position < header.position)
+    for link in header.links {
+      if passing.any(other => other.position == link.position and other.hash != link.hash) {
+        fail :conflicting_links(link.position)
+      }
+    }
+
+    passing.extend(header.links)
   }
 }
 
