@@ -181,7 +181,7 @@ demo/main.stet is a longer example of proofs. `stet build demo/main.stet -o tmp/
 
 **Use an Auditor if the operator might cheat.** `verify` alone shows that an old entry precedes a new one, but a new entry's long link could still jump over it to a rewritten past. An Auditor keeps at most 64 headers, and compares every such link with them. To resume later, save `auditor.history` and `auditor.latest.hash`, and pass them to `Auditor.new`.
 
-**Moving on shows nothing about who sent the hash.** Anyone who has one proof of entry 0 can make up later entries, even up to 2^62, that `advance` or `catch_up` accepts. So make sure of a hash before you pass it in. An Auditor that has moved to a made-up entry refuses the real log from then on, and says that the proof had to end at that entry.
+**Moving on shows nothing about who sent the hash.** Anyone who has one proof of entry 0 against your latest entry can make up later ones that `advance` or `catch_up` accepts. For `advance`, that can even be an entry 2^62. So make sure of a hash before you pass it in. An Auditor that has moved to a made-up entry refuses the real log from then on, and says that the proof had to end at that entry.
 
 **Keep your older saves, since they're the only way back.** An Auditor that's resumed from one forgets all that it accepted after that save, and any agreement that it reached since. It still holds the operator to the entries up to the saved one, but can be shown another version of any later entry, even one that you've checked.
 
