@@ -683,6 +683,8 @@ pub fn agreed_auditors_show_one_past(
 
   by_ahead.append(make_calls(edit ahead, one.after, position, seen))
   by_behind.append(make_calls(edit behind, other.after, position, seen))
+
+  // Both have kept to the history that they agreed on, and can still show all that they ever did.
   prove if is_known {
     follows(ahead, agreed, seen) and follows(behind, agreed, seen)
   }

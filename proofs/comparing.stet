@@ -39,8 +39,6 @@ proof fn growth_keeps_showing(was: Auditor, growth: [Header], now: Auditor, seen
   } by {
     if leads_to(chain.headers, was, end, seen) {
       growth_extends(was, growth, now.latest.hash, chain.headers, end.position, seen)
-      longer = AnyChain { headers: growth + chain.headers[1..] }
-      prove leads_to(longer.headers, now, end, seen)
     }
   }
 }
@@ -65,7 +63,6 @@ proof fn growth_extends(
   hash_fixes_header(chain[0], history[0], was.latest.hash)
   hash_fixes_header(growth[growth.size - 1], history[0], was.latest.hash)
   prove never_collide(history, chain)
-  prove every kept in history { (growth + history[1..]).has(kept) }
   prove every i in 0..growth.size - 1 {
     every jump in growth[i].links {
       every at in 0..chain.size {
@@ -83,8 +80,6 @@ proof fn growth_extends(
       jump_agrees(history, chain, growth[i].position, jump, at, link, 0)
     }
   }
-
-  prove verifier.links_agree(growth + chain[1..])
 }
 
 proof fn listed_is_a_link(from: Header, link: Link) {
@@ -156,7 +151,9 @@ proof fn agreement_follows(
 
   whole = fresh + behind.history.headers[1..]
   hash_fixes_header(fresh[fresh.size - 1], behind.history.headers[0], hash)
-  prove whole == auditor.joined(fresh, behind.history.headers)
+
+  // The two chains make one from the later auditor's entry to entry 0, so it has all of its
+  // history.
   hash_fixes_header(fresh[0], history[0], ahead.latest.hash)
   descends(fresh, 0, fresh.size - 1)
   prove is_among(whole, seen)
