@@ -3,7 +3,8 @@ import random
 import ./excerpt { Content }
 import ./header { hash_payload }
 import ./helpers {
-  chain_of, excerpt_from, hash_at, header_at, log_of, short_log, texts, two_faced_headers,
+  chain_of, excerpt_from, expect_same, hash_at, header_at, log_of, short_log, texts,
+  two_faced_headers,
 }
 import ./links
 import ./log { SkipLog }
@@ -65,6 +66,25 @@ test "a rewritten, shortened or skipped history is refused, and changes nothing"
   expect auditor.advance(honest.build_proof(0, 13), hash_at(honest, 13)) fails :wrong_end(0, 7)
   expect auditor.verify(forged.build_proof(0, 7), 0) fails :untrusted_start
   expect auditor == auditor_at(honest, 7)
+}
+
+test "an auditor can follow either copy of a log that grew apart, but can't cross over" {
+  var original = short_log(8)
+  var copied = copy original
+  for position in 8..13 {
+    _ = original.append("e{position}")
+    _ = copied.append("x{position}")
+  }
+
+  for position in 0..8 { expect copied.hash(position) == hash_at(original, position) }
+
+  var one = auditor_at(original, 7), other = auditor_at(original, 7)
+  one.advance(copied.build_proof(7, 12), hash_at(copied, 12))
+  expect one == auditor_at(copied, 12)
+  other.advance(original.build_proof(7, 9), hash_at(original, 9))
+  expect refusal_of(() => other.advance(copied.build_proof(9, 12), hash_at(copied, 12)))
+    == "the header of entry 9 doesn't match the link to it"
+  expect other == auditor_at(original, 9)
 }
 
 test "a new link can't jump over the latest entry to a forged one" {
@@ -353,6 +373,16 @@ test "a stored proof is checked after the auditor has moved on" {
   expect auditor == auditor_at(log, 12)
 }
 
+test "a fresh proof doesn't have to be the shortest" {
+  log = short_log()
+  auditor = auditor_at(log, 12)
+  stored = log.build_proof(2, 6)
+  shortest = auditor.verify_stored(stored, 2, log.build_proof(6, 12))
+  longest = auditor.verify_stored(stored, 2, chain_of(log, [12, 11, 10, 9, 8, 7, 6]))
+  expect longest.earlier() == shortest.earlier() and longest.later() == shortest.later()
+  expect longest.payload_hash() == shortest.payload_hash()
+}
+
 test "every stored proof gives what it did against its own entry, however far the log has grown" {
   log = short_log(18)
   latest = each(0..18)
@@ -410,12 +440,6 @@ test "a stored proof can't show another version of an entry than the auditor doe
   stored = short_log().build_proof(4, 7)
   expect stored.verify(4, auditor.verify(fresh, 7).earlier().hash).has_payload("e4")
   expect auditor.verify_stored(stored, 4, fresh) fails :contradiction(:conflicting_links(4))
-}
-
-fn expect_same(a: CheckedExcerpt, b: CheckedExcerpt) {
-  expect a.later == b.later
-  expect a.entries.map(entry => (entry.position, entry.hash, entry.payload_hash, entry.payload))
-    == b.entries.map(entry => (entry.position, entry.hash, entry.payload_hash, entry.payload))
 }
 
 test "a stored excerpt is checked however far the auditor has moved on" {
@@ -623,6 +647,14 @@ test "auditors of one log agree, wherever they are, and neither changes" {
     expect compare(ahead, behind, log.build_proof(earlier, later)) succeeds
     expect ahead == auditor_at(log, later) and behind == auditor_at(log, earlier)
   }
+}
+
+test "auditors that compare the wrong way round don't agree" {
+  log = short_log()
+  at_7 = auditor_at(log, 7)
+  expect refusal_of(() => compare(at_7, auditor_at(log, 12), log.build_proof(7, 12)))
+    == "the fresh proof is rejected: the proof's first header doesn't have the trusted hash"
+  expect at_7 == auditor_at(log, 7)
 }
 
 test "auditors of different logs don't agree, by either log's proof" {

@@ -1,5 +1,8 @@
-import ./helpers { excerpt_from, hash_at, log_of, mixed_log, short_log, texts, two_faced_headers }
-import ./log { NoProof }
+import ./helpers {
+  chain_of, excerpt_from, expect_same, hash_at, log_of, mixed_log, short_log, texts,
+  two_faced_headers,
+}
+import ./log { NoProof, SkipLog }
 
 fn after_json(sent: Excerpt) -> Excerpt { json.decode<Excerpt>(json.encode(sent)) }
 
@@ -37,6 +40,15 @@ test "every stretch passes against every later entry" {
   }
 }
 
+test "an excerpt's chain doesn't have to be the shortest" {
+  log = short_log()
+  trusted = hash_at(log, 12)
+  shortest = log.build_excerpt(5, 9, 12)
+  longer = Excerpt { ..shortest, chain: chain_of(log, [12, 11, 10, 9]) }
+  expect longer != shortest
+  expect_same(longer.verify(5, 9, trusted), shortest.verify(5, 9, trusted))
+}
+
 test "a withheld payload isn't an empty one, and can be tested when it's disclosed" {
   log = mixed_log()
   trusted = hash_at(log, 4)
@@ -62,6 +74,31 @@ test "positions to withhold are the log's, and come in any order" {
     == ["?", "e6", "?"]
   expect texts(log.build_excerpt(5, 7, 12, withhold: []).verify(5, 7, trusted))
     == ["e5", "e6", "e7"]
+}
+
+test "whoever relays an excerpt can withhold an entry, but only by its payload's hash" {
+  log = short_log()
+  trusted = hash_at(log, 12)
+  var relayed = log.build_excerpt(5, 7, 12)
+  relayed.contents[1] = :withheld(hash_payload("e6"))
+  checked = relayed.verify(5, 7, trusted)
+  expect texts(checked) == ["e5", "?", "e7"] and checked.withheld() == [6]
+
+  relayed.contents[1] = :payload(copy hash_payload("e6").bytes[..])
+  expect relayed.verify(5, 7, trusted) fails :altered
+  relayed.contents[1] = :withheld(hash_at(log, 6))
+  expect relayed.verify(5, 7, trusted) fails :altered
+}
+
+test "equal payloads make separate entries, which are withheld separately" {
+  var log = SkipLog.new()
+  for _ in 0..3 { _ = log.append("a") }
+  checked = log.build_excerpt(0, 2, 2, withhold: [1]).verify(0, 2, hash_at(log, 2))
+  expect checked.withheld() == [1]
+  expect Set.of(checked.entries.map(entry => entry.hash)).size == 3
+  for entry in checked.entries {
+    expect entry.payload_hash == hash_payload("a") and entry.has_payload("a")
+  }
 }
 
 test "any payloads arrive exactly, whatever is withheld" (

@@ -48,6 +48,12 @@ pub fn texts(checked: CheckedExcerpt) -> List<Text> {
   checked.entries.map(entry => entry.payload.map(bytes => bytes.utf8_lossy()) else "?")
 }
 
+pub fn expect_same(a: CheckedExcerpt, b: CheckedExcerpt) {
+  expect a.later == b.later
+  expect a.entries.map(entry => (entry.position, entry.hash, entry.payload_hash, entry.payload))
+    == b.entries.map(entry => (entry.position, entry.hash, entry.payload_hash, entry.payload))
+}
+
 // Returns the headers of `short_log`, with one link pointed at a forged entry, and all the later
 // hashes made to fit.
 pub fn two_faced_headers(bad_position: Int, bad_level: Int, size: Size = 13) -> List<Header> {

@@ -71,6 +71,20 @@ test "one hash can't vouch for two versions of an entry" {
   expect by_short_links.verify(4, two_faced.hash()) fails :conflicting_links(4)
 }
 
+test "of two forged links, a chain is refused for the first that it contradicts" {
+  log = log_of(9)
+  var two_faced = header_at(log, 8)
+  for edit link in two_faced.links {
+    if link.position is 6 | 4 { link.hash = hash_payload("forged") }
+  }
+
+  trusted = two_faced.hash()
+  (onward, end) = each((chain_of(log, [7, 6, 4]), 4), (chain_of(log, [7]), 7))
+  chain = Proof { headers: [two_faced] + onward.headers }
+  expect chain.verify(end, trusted) fails :conflicting_links(6)
+  expect Proof { headers: [two_faced, header_at(log, 0)] }.verify(0, trusted) succeeds
+}
+
 type Damage =
   | position(Position)
   | payload_hash(u8)
