@@ -82,74 +82,6 @@ pub proof fn one_hash_fixes_each_entry(a: [Header], b: [Header], earlier: Int, t
   end_alike(a, b, 0, 0)
 }
 
-// What an operator sends when it says that the log has grown. It may be anything.
-pub data Offer { growth: Proof, new_hash: Hash }
-
-spec fn offered_headers(offers: [Offer]) -> [Header] {
-  claim every offer in offers { is_among(offer.growth.headers, result) }
-
-  last = offers.last() else return []
-  offered_headers(offers[..offers.size - 1]) + last.growth.headers
-}
-
-// An auditor checks an entry, is given any number of offers, and checks that position again.
-// Returns false if both checks passed and showed different entries, which never happens.
-pub fn no_entry_can_be_swapped(
-  start: Auditor,
-  before: Proof,
-  offers: [Offer],
-  after: Proof,
-  position: Int,
-) -> Bool {
-  spec seen = start.history.headers + before.headers + after.headers + offered_headers(offers)
-
-  claim if never_collide(seen, seen) { result }
-
-  first = start.verify(before, position) catch _ { return true }
-
-  // Only a final proof that could pass matters, and only if nothing collides.
-  spec can_pass = never_collide(seen, seen)
-    and is_chain(after.headers)
-    and after.headers[after.headers.size - 1].position == position
-
-  prove if can_pass { position <= start.latest.position } by {
-    descends(before.headers, 0, before.headers.size - 1)
-  }
-
-  var follower = copy start
-  for offer in offers {
-    invariant is_among(follower.history.headers, seen)
-
-    // If the final proof shares a header with this history, it shares one with the first history.
-    invariant if can_pass and touches(after.headers, follower.history.headers) {
-      touches(after.headers, start.history.headers)
-    }
-
-    spec was = follower
-    follower.advance(offer.growth, offer.new_hash) catch _ { continue }
-    prove is_among(offer.growth.headers, seen)
-    prove if can_pass and touches(after.headers, follower.history.headers) {
-      touches(after.headers, was.history.headers)
-    } by {
-      touches_older_history(after.headers, was, offer.growth.headers, follower, seen)
-    }
-  }
-
-  second = follower.verify(after, position) catch _ { return true }
-  prove if never_collide(seen, seen) {
-    before.headers[before.headers.size - 1] == after.headers[after.headers.size - 1]
-  } by {
-    hash_fixes_header(after.headers[0], follower.history.headers[0], follower.latest.hash)
-
-    // Both start with the header of the follower's latest entry.
-    prove touches(after.headers, follower.history.headers)
-    hash_fixes_header(before.headers[0], start.history.headers[0], start.latest.hash)
-    history_fixes_each_entry(start, before.headers, after.headers, seen)
-  }
-
-  first.earlier() == second.earlier() and first.payload_hash() == second.payload_hash()
-}
-
 // An auditor can start at any entry of an honest log, and then has only that log's headers.
 pub fn honest_start_is_accepted(log: SkipLog, position: Int) -> Auditor {
   claim succeeds == (0 <= position < log.size())
