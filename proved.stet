@@ -23,6 +23,15 @@ spec fn never_collide(a: [Header], b: [Header]) -> Bool {
   }
 }
 
+// Whether none of these headers collides with one of the log's.
+spec fn never_collide_with(log: SkipLog, chain: [Header]) -> Bool {
+  every shown in chain {
+    every position in 0..log.size() {
+      log.header(position) is some(real) and not collide(shown, real)
+    }
+  }
+}
+
 spec fn payloads_collide(a: [u8], b: [u8]) -> Bool {
   a != b and sha256.sha256_of([0] + a) == sha256.sha256_of([0] + b)
 }
@@ -30,12 +39,7 @@ spec fn payloads_collide(a: [u8], b: [u8]) -> Bool {
 // A proof that passes against one of a log's hashes has only that log's own headers.
 pub proof fn no_entry_can_be_forged(log: SkipLog, chain: [Header], earlier: Int, later: Int) {
   require log.hash(later) is some(trusted) and is_valid(chain, earlier, trusted)
-  require every shown in chain {
-    every position in 0..log.size() {
-      log.header(position) is some(real) and not collide(shown, real)
-    }
-  }
-
+  require never_collide_with(log, chain)
   claim chain[0].position == later
   claim every shown in chain { log.header(shown.position) == shown }
 
@@ -54,13 +58,7 @@ pub proof fn checked_results_are_true(
   trusted: Hash,
   payload: [u8],
 ) {
-  require log.hash(later) == trusted
-  require every shown in chain.headers {
-    every position in 0..log.size() {
-      log.header(position) is some(real) and not collide(shown, real)
-    }
-  }
-
+  require log.hash(later) == trusted, never_collide_with(log, chain.headers)
   require if log.payload(earlier) is some(real) { not payloads_collide(payload, real) }
   claim if chain.verify(earlier, trusted) returns checked {
     checked.later().position == later
@@ -112,15 +110,6 @@ pub fn honest_growth_is_accepted(log: SkipLog, edit follower: Auditor, newer: Li
 // An auditor that's resumed from what it saved is the same auditor.
 pub proof fn resuming_loses_nothing(saved: Auditor) {
   claim Auditor.new(saved.history, saved.latest.hash) == saved
-}
-
-// Whether none of these headers collides with one of the log's.
-spec fn never_collide_with(log: SkipLog, chain: [Header]) -> Bool {
-  every shown in chain {
-    every position in 0..log.size() {
-      log.header(position) is some(real) and not collide(shown, real)
-    }
-  }
 }
 
 // Whether the entry has the log's hashes for its position, and the log's payload if it shows one.

@@ -12,13 +12,7 @@ proof fn hash_fixes_header(a: Header, b: Header, hash: Hash) {
 // Each header is the log's own, because the one before it is, and so carries its real hash.
 proof fn is_genuine(log: SkipLog, chain: [Header], earlier: Int, later: Int, at: Int) {
   require log.hash(later) is some(trusted) and is_valid(chain, earlier, trusted)
-  require every shown in chain {
-    every position in 0..log.size() {
-      log.header(position) is some(real) and not collide(shown, real)
-    }
-  }
-
-  require 0 <= at < chain.size
+  require never_collide_with(log, chain), 0 <= at < chain.size
   decreases at
   claim log.header(chain[at].position) == chain[at]
   claim at > 0 or chain[at].position == later
