@@ -1,4 +1,5 @@
-// The lemmas behind the law about comparing two auditors in proved.stet.
+// Lemmas about comparing two auditors. Each can still show all that it ever did, and once they've
+// agreed, both keep to one history.
 
 part of proved
 
@@ -11,12 +12,6 @@ spec fn leads_to(chain: [Header], holder: Auditor, end: Header, seen: [Header]) 
   is_valid(chain, end.position, holder.latest.hash)
     and is_among(chain, seen)
     and chain[chain.size - 1] == end
-}
-
-spec fn Sighting.can_be_shown_by(self, holder: Auditor, position: Int, seen: [Header]) -> Bool {
-  @ends_its_chain()
-    and @chain[@chain.size - 1].position == position
-    and can_show(holder, @chain[@chain.size - 1], seen)
 }
 
 // Whether `now` can still show all that `was` could.
@@ -80,11 +75,6 @@ proof fn growth_extends(
       jump_agrees(history, chain, growth[i].position, jump, at, link, 0)
     }
   }
-}
-
-proof fn listed_is_a_link(from: Header, link: Link) {
-  require from.is_well_formed(), from.links.has(link)
-  claim is_link(from.position, link.position) and link.position < from.position
 }
 
 // A link that jumps over a history's first header lands on the history. A chain from that header
