@@ -1,6 +1,9 @@
 // Laws about what an attacker can't do, and what an honest operator always can. Nothing here runs.
 // A law about an attacker supposes that the headers and payloads in question aren't a SHA-256
 // collision, which no proof can rule out.
+//
+// The laws are grouped by subject, as in README.md. What one call does is claimed on that call, in
+// its own module. The lemmas are in proofs/, and so are the Call and Audit that two laws take.
 
 part proofs/calls, proofs/chains, proofs/comparing, proofs/following, proofs/honest
 
@@ -11,6 +14,8 @@ import ./header { Hash, Header, Link, hashed_bytes, is_payload_hash }
 import ./links { Position, is_link, links_never_cross }
 import ./log { SkipLog }
 import ./verifier { Checked, Proof, hop_is_a_link, is_chain, is_valid }
+
+// ---- Collisions ----
 
 spec fn collide(a: Header, b: Header) -> Bool {
   hashed_bytes(a) != hashed_bytes(b)
@@ -35,6 +40,8 @@ spec fn never_collide_with(log: SkipLog, chain: [Header]) -> Bool {
 spec fn payloads_collide(a: [u8], b: [u8]) -> Bool {
   a != b and sha256.sha256_of([0] + a) == sha256.sha256_of([0] + b)
 }
+
+// ---- Proofs ----
 
 // A proof that passes against one of a log's hashes has only that log's own headers.
 pub proof fn no_entry_can_be_forged(log: SkipLog, chain: [Header], earlier: Int, later: Int) {
@@ -71,57 +78,30 @@ pub proof fn checked_results_are_true(
   }
 }
 
-// Even an operator who made up every header can't show two versions of an entry under one hash.
-pub proof fn one_hash_fixes_each_entry(a: [Header], b: [Header], earlier: Int, trusted: Hash) {
-  require is_valid(a, earlier, trusted), is_valid(b, earlier, trusted), never_collide(a, b)
-  claim a[a.size - 1] == b[b.size - 1]
+// ---- Excerpts ----
 
-  hash_fixes_header(a[0], b[0], trusted)
-  end_alike(a, b, 0, 0)
-}
+// Every excerpt that an honest log builds passes, and withholds just what the operator named.
+pub fn honest_excerpts_pass(
+  log: SkipLog,
+  first: Int,
+  last: Int,
+  later: Link,
+  withhold: [Int],
+) -> CheckedExcerpt {
+  proved require log.hash(later.position) == later.hash
+  claim never panics
+  claim succeeds
+    == (0 <= first <= last <= later.position
+      and every position in withhold { first <= position <= last })
 
-// An auditor can start at any entry of an honest log, and then has only that log's headers.
-pub fn honest_start_is_accepted(log: SkipLog, position: Int) -> Auditor {
-  claim succeeds == (0 <= position < log.size())
   claim if succeeds {
-    result.latest.position == position and log.has_all(result.history.headers)
+    every entry in result.entries { (entry.payload is none) == withhold.has(entry.position) }
   }
 
-  history = log.build_proof(0, position)
-  Auditor.new(history, history.headers[0].hash())
-}
-
-// Such an auditor accepts the log's proof for any entry from its latest one on, and afterward it
-// still has only the log's headers. Appending keeps that true too, since it changes no header.
-pub fn honest_growth_is_accepted(log: SkipLog, edit follower: Auditor, newer: Link) {
-  proved require log.has_all(follower.history.headers)
-  proved require log.hash(newer.position) == newer.hash, newer.position >= follower.latest.position
-  claim succeeds and follower.latest == newer and log.has_all(follower.history.headers)
-
-  growth = log.build_proof(follower.latest.position, newer.position)
-  spec history = follower.history.headers
-  spec joined = growth.headers + history[1..]
-  prove growth.headers[growth.headers.size - 1] == history[0]
-  proof own_links_agree(log, joined)
-  prove is_valid(joined, 0, newer.hash)
-  follower.advance(growth, newer.hash)
-}
-
-// An auditor that's resumed from what it saved is the same auditor.
-pub proof fn resuming_loses_nothing(saved: Auditor) {
-  claim Auditor.new(saved.history, saved.latest.hash) == saved
-}
-
-// Whether the entry has the log's hashes for its position, and the log's payload if it shows one.
-spec fn is_true_of(log: SkipLog, entry: CheckedEntry) -> Bool {
-  entry.hash == log.hash(entry.position)
-    and log.payload(entry.position) is some(real)
-    and is_payload_hash(entry.payload_hash, real)
-    and if entry.payload is some(shown) {
-      shown == real or payloads_collide(shown, real)
-    } else {
-      true
-    }
+  sent = log.build_excerpt(first, last, later.position, withhold)
+  whole = own_chain(log, sent, first, last, later.hash)
+  prove sent.stands_for(whole.headers, first, last)
+  sent.verify(first, last, later.hash)
 }
 
 // An excerpt that passes against one of a log's hashes shows exactly that log's entries from
@@ -169,28 +149,45 @@ pub proof fn checked_entries_are_true(
   no_entry_can_be_forged(log, checked.chain, checked.chain[checked.chain.size - 1].position, later)
 }
 
-// Every excerpt that an honest log builds passes, and withholds just what the operator named.
-pub fn honest_excerpts_pass(
-  log: SkipLog,
-  first: Int,
-  last: Int,
-  later: Link,
-  withhold: [Int],
-) -> CheckedExcerpt {
-  proved require log.hash(later.position) == later.hash
-  claim never panics
-  claim succeeds
-    == (0 <= first <= last <= later.position
-      and every position in withhold { first <= position <= last })
+// Whether the entry has the log's hashes for its position, and the log's payload if it shows one.
+spec fn is_true_of(log: SkipLog, entry: CheckedEntry) -> Bool {
+  entry.hash == log.hash(entry.position)
+    and log.payload(entry.position) is some(real)
+    and is_payload_hash(entry.payload_hash, real)
+    and if entry.payload is some(shown) {
+      shown == real or payloads_collide(shown, real)
+    } else {
+      true
+    }
+}
 
+// ---- Following a log ----
+
+// An auditor can start at any entry of an honest log, and then has only that log's headers.
+pub fn honest_start_is_accepted(log: SkipLog, position: Int) -> Auditor {
+  claim succeeds == (0 <= position < log.size())
   claim if succeeds {
-    every entry in result.entries { (entry.payload is none) == withhold.has(entry.position) }
+    result.latest.position == position and log.has_all(result.history.headers)
   }
 
-  sent = log.build_excerpt(first, last, later.position, withhold)
-  whole = own_chain(log, sent, first, last, later.hash)
-  prove sent.stands_for(whole.headers, first, last)
-  sent.verify(first, last, later.hash)
+  history = log.build_proof(0, position)
+  Auditor.new(history, history.headers[0].hash())
+}
+
+// Such an auditor accepts the log's proof for any entry from its latest one on, and afterward it
+// still has only the log's headers. Appending keeps that true too, since it changes no header.
+pub fn honest_growth_is_accepted(log: SkipLog, edit follower: Auditor, newer: Link) {
+  proved require log.has_all(follower.history.headers)
+  proved require log.hash(newer.position) == newer.hash, newer.position >= follower.latest.position
+  claim succeeds and follower.latest == newer and log.has_all(follower.history.headers)
+
+  growth = log.build_proof(follower.latest.position, newer.position)
+  spec history = follower.history.headers
+  spec joined = growth.headers + history[1..]
+  prove growth.headers[growth.headers.size - 1] == history[0]
+  proof own_links_agree(log, joined)
+  prove is_valid(joined, 0, newer.hash)
+  follower.advance(growth, newer.hash)
 }
 
 // An auditor that has only an honest log's headers catches up by that log's excerpt, every time,
@@ -222,10 +219,12 @@ pub fn honest_catch_up_is_accepted(
   }
 }
 
-// Whether `log` could be `older` after some appends, which change no earlier entry.
-spec fn has_grown_from(log: SkipLog, older: SkipLog) -> Bool {
-  every position in 0..older.size() { log.header(position) == older.header(position) }
+// An auditor that's resumed from what it saved is the same auditor.
+pub proof fn resuming_loses_nothing(saved: Auditor) {
+  claim Auditor.new(saved.history, saved.latest.hash) == saved
 }
+
+// ---- Stored proofs and excerpts ----
 
 // A proof that an honest log built passes with that log's fresh proof, however far the log has
 // grown and the auditor has followed it.
@@ -275,6 +274,11 @@ pub fn honest_stored_excerpts_pass(
   follower.verify_stored_excerpt(stored, first, last, fresh)
 }
 
+// Whether `log` could be `older` after some appends, which change no earlier entry.
+spec fn has_grown_from(log: SkipLog, older: SkipLog) -> Bool {
+  every position in 0..older.size() { log.header(position) == older.header(position) }
+}
+
 // A stored proof gives just what it would against the hash of its later entry.
 pub proof fn stored_proofs_give_the_usual_result(
   follower: Auditor,
@@ -318,8 +322,19 @@ pub proof fn stored_results_name_a_true_entry(
   prove log.header(stored[0].position) == fresh[fresh.size - 1]
 }
 
+// ---- A cheating operator ----
+
 // Even an operator who made up every header can't show two versions of an entry under one hash, by
-// two excerpts.
+// two proofs.
+pub proof fn one_hash_fixes_each_entry(a: [Header], b: [Header], earlier: Int, trusted: Hash) {
+  require is_valid(a, earlier, trusted), is_valid(b, earlier, trusted), never_collide(a, b)
+  claim a[a.size - 1] == b[b.size - 1]
+
+  hash_fixes_header(a[0], b[0], trusted)
+  end_alike(a, b, 0, 0)
+}
+
+// Nor can it by two excerpts.
 pub proof fn excerpts_agree(
   a: CheckedExcerpt,
   b: CheckedExcerpt,
@@ -336,7 +351,7 @@ pub proof fn excerpts_agree(
   one_hash_fixes_each_entry(chain_to(a, x), chain_to(b, y), x.position, a.later.hash)
 }
 
-// Nor can it by an excerpt and a proof.
+// Nor by an excerpt and a proof.
 pub proof fn excerpts_agree_with_proofs(
   checked: CheckedExcerpt,
   entry: CheckedEntry,
@@ -393,6 +408,19 @@ pub fn no_call_shows_another_version(
   }
 
   first.hash == second.hash and first.payload_hash == second.payload_hash
+}
+
+// ---- Comparing two auditors ----
+
+// Auditors that have followed one honest log always agree, by that log's proof.
+pub fn honest_auditors_agree(log: SkipLog, ahead: Auditor, behind: Auditor) -> Checked {
+  proved require log.has_all(ahead.history.headers), log.has_all(behind.history.headers)
+  proved require behind.latest.position <= ahead.latest.position
+  claim succeeds and result.later() == behind.latest
+
+  fresh = log.build_proof(behind.latest.position, ahead.latest.position)
+  proof own_chains_join(log, ahead, behind.history.headers, 0, fresh.headers, behind.latest.hash)
+  ahead.verify_stored(behind.history, 0, fresh)
 }
 
 // Two auditors make any calls, are compared as README.md says, and make any more. Returns false if
@@ -457,15 +485,4 @@ pub fn agreed_auditors_show_one_past(
   }
 
   by_ahead.all(a => by_behind.all(b => a.hash == b.hash and a.payload_hash == b.payload_hash))
-}
-
-// Auditors that have followed one honest log always agree, by that log's proof.
-pub fn honest_auditors_agree(log: SkipLog, ahead: Auditor, behind: Auditor) -> Checked {
-  proved require log.has_all(ahead.history.headers), log.has_all(behind.history.headers)
-  proved require behind.latest.position <= ahead.latest.position
-  claim succeeds and result.later() == behind.latest
-
-  fresh = log.build_proof(behind.latest.position, ahead.latest.position)
-  proof own_chains_join(log, ahead, behind.history.headers, 0, fresh.headers, behind.latest.hash)
-  ahead.verify_stored(behind.history, 0, fresh)
 }
