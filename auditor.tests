@@ -3,7 +3,7 @@ import random
 import ./excerpt { Content }
 import ./header { hash_payload }
 import ./helpers {
-  chain_of, excerpt_from, expect_same, hash_at, header_at, log_of, short_log, texts,
+  chain_of, excerpt_from, expect_same, hash_at, header_at, log_of, refusal_of, texts,
   two_faced_headers,
 }
 import ./links
@@ -16,14 +16,14 @@ fn auditor_at(log: SkipLog, position: Int) -> Auditor {
 test "an auditor follows an honest log, and keeps only the shortest history" (spurts: List<u8>) {
   var log = log_of(1), auditor = auditor_at(log, 0)
   for spurt in spurts {
-    for _ in 0..spurt % 8 { _ = log.append("entry {log.size()}") }
+    for _ in 0..spurt % 8 { _ = log.append("e{log.size()}") }
     newest = log.size() - 1
     auditor.advance(log.build_proof(auditor.latest.position, newest), hash_at(log, newest))
     expect auditor.latest == Link { position: newest, hash: hash_at(log, newest) }
     expect auditor.history == log.build_proof(0, newest)
 
     earlier = spurt % log.size()
-    expect auditor.verify(log.build_proof(earlier, newest), earlier).has_payload("entry {earlier}")
+    expect auditor.verify(log.build_proof(earlier, newest), earlier).has_payload("e{earlier}")
   }
 }
 
@@ -69,7 +69,7 @@ test "a rewritten, shortened or skipped history is refused, and changes nothing"
 }
 
 test "an auditor can follow either copy of a log that grew apart, but can't cross over" {
-  var original = short_log(8)
+  var original = log_of(8)
   var copied = copy original
   for position in 8..13 {
     _ = original.append("e{position}")
@@ -109,7 +109,7 @@ test "the hash that a check returns can vouch for another past than the trusted 
 
   entry_7 = auditor.verify(Proof { headers: [two_faced, header_at(honest, 7)] }, 7).earlier()
   onward = chain_of(honest, [7, 6, 4])
-  expect onward.verify(4, entry_7.hash).has_payload("entry 4")
+  expect onward.verify(4, entry_7.hash).has_payload("e4")
 
   // Asked about the whole chain, the auditor refuses the second version.
   expect auditor.verify(
@@ -128,7 +128,7 @@ fn headers_with_bad_link(size: Size, bad_position: Int, bad_level: Int) -> List<
     })
 
     if position == bad_position { listed[bad_level].hash = hash_payload("forged") }
-    headers.push(Header { position, payload_hash: hash_payload("entry {position}"), links: listed })
+    headers.push(Header { position, payload_hash: hash_payload("e{position}"), links: listed })
   }
 
   headers
@@ -164,7 +164,7 @@ fn tangled_log(size: Size, edit rng: random.Rng) -> List<List<Header>> {
         Link { position: target, hash: entries[target][linked].hash() }
       })
 
-      payload_hash = hash_payload("entry {position}, version {version}")
+      payload_hash = hash_payload("e{position}, version {version}")
       versions.push(Header { position, payload_hash, links: listed })
     }
 
@@ -222,7 +222,7 @@ test "however an operator tangles two logs, an auditor sees one version of each 
 }
 
 test "an auditor catches up by an excerpt, just as it would by a proof" {
-  log = short_log()
+  log = log_of(13)
   trusted = hash_at(log, 12)
   var auditor = auditor_at(log, 6), by_proof = auditor_at(log, 6)
   news = auditor.catch_up(log.build_excerpt(6, 12, 12), trusted)
@@ -242,7 +242,7 @@ test "an auditor catches up by an excerpt, just as it would by a proof" {
 test "an auditor that keeps catching up is given each new entry once" (spurts: List<u8>) {
   var log = log_of(1), auditor = auditor_at(log, 0), positions = List<Position>()
   for spurt in spurts {
-    for _ in 0..spurt % 8 { _ = log.append("entry {log.size()}") }
+    for _ in 0..spurt % 8 { _ = log.append("e{log.size()}") }
     newest = log.size() - 1
     was = auditor.latest.position
     growth = log.build_excerpt(was, newest, newest, withhold: [was, newest])
@@ -250,7 +250,7 @@ test "an auditor that keeps catching up is given each new entry once" (spurts: L
     expect auditor == auditor_at(log, newest)
     expect news.withheld() == if newest > was { [newest][..] } else { [] }
     for entry in news.entries {
-      expect entry.has_payload("entry {entry.position}")
+      expect entry.has_payload("e{entry.position}")
       positions.push(entry.position)
     }
   }
@@ -259,7 +259,7 @@ test "an auditor that keeps catching up is given each new entry once" (spurts: L
 }
 
 test "an auditor doesn't catch up by an excerpt that starts or ends elsewhere" {
-  log = short_log()
+  log = log_of(13)
   trusted = hash_at(log, 12)
   var auditor = auditor_at(log, 6)
   expect auditor.catch_up(log.build_excerpt(5, 12, 12), trusted) fails :wrong_stretch(8, 12, 6, 12)
@@ -280,7 +280,7 @@ test "an auditor doesn't catch up by an excerpt that starts or ends elsewhere" {
 }
 
 test "an auditor doesn't catch up by an excerpt that contradicts its history" {
-  honest = short_log()
+  honest = log_of(13)
   headers = two_faced_headers(8, 2)
   growth = excerpt_from(headers, 7, 12, 12)
 
@@ -360,7 +360,7 @@ test "however an operator tangles two logs, excerpts and proofs show the same en
 }
 
 test "a stored proof is checked after the auditor has moved on" {
-  log = short_log()
+  log = log_of(13)
   auditor = auditor_at(log, 12)
   stored = log.build_proof(2, 6)
   fresh = log.build_proof(6, 12)
@@ -374,7 +374,7 @@ test "a stored proof is checked after the auditor has moved on" {
 }
 
 test "a fresh proof doesn't have to be the shortest" {
-  log = short_log()
+  log = log_of(13)
   auditor = auditor_at(log, 12)
   stored = log.build_proof(2, 6)
   shortest = auditor.verify_stored(stored, 2, log.build_proof(6, 12))
@@ -384,12 +384,12 @@ test "a fresh proof doesn't have to be the shortest" {
 }
 
 test "every stored proof gives what it did against its own entry, however far the log has grown" {
-  log = short_log(18)
+  log = log_of(18)
   latest = each(0..18)
   auditor = auditor_at(log, latest)
   for later in 0..=latest {
     for earlier in 0..=later {
-      stored = short_log(later + 1).build_proof(earlier, later)
+      stored = log_of(later + 1).build_proof(earlier, later)
       checked = auditor.verify_stored(stored, earlier, log.build_proof(later, latest))
       expect checked.earlier() == Link { position: earlier, hash: hash_at(log, earlier) }
       expect checked.later() == Link { position: later, hash: hash_at(log, later) }
@@ -399,7 +399,7 @@ test "every stored proof gives what it did against its own entry, however far th
 }
 
 test "a stored proof or excerpt needs a fresh proof from its own entry to the latest" {
-  log = short_log()
+  log = log_of(13)
   auditor = auditor_at(log, 12)
   stored = log.build_proof(3, 9)
   period = log.build_excerpt(3, 5, 9, withhold: [4])
@@ -416,8 +416,8 @@ test "a stored proof or excerpt needs a fresh proof from its own entry to the la
 }
 
 test "a stored proof is refused if it's empty, or from another log" {
-  log = short_log()
-  other = short_log(prefix: "x")
+  log = log_of(13)
+  other = log_of(13, prefix: "x")
   auditor = auditor_at(log, 12)
   fresh = log.build_proof(9, 12)
   expect auditor.verify_stored(chain_of(log, []), 9, fresh) fails :bad_stored_proof(:empty)
@@ -437,13 +437,13 @@ test "a stored proof can't show another version of an entry than the auditor doe
 
   // Nothing in either proof gives it away.
   fresh = Proof { headers: [headers[8], headers[7]] }
-  stored = short_log().build_proof(4, 7)
+  stored = log_of(13).build_proof(4, 7)
   expect stored.verify(4, auditor.verify(fresh, 7).earlier().hash).has_payload("e4")
   expect auditor.verify_stored(stored, 4, fresh) fails :contradiction(:conflicting_links(4))
 }
 
 test "a stored excerpt is checked however far the auditor has moved on" {
-  var log = short_log(), auditor = auditor_at(log, 12)
+  var log = log_of(13), auditor = auditor_at(log, 12)
   stored = json.decode<Excerpt>(json.encode(log.build_excerpt(3, 5, 9, withhold: [4])))
   checked = auditor.verify_stored_excerpt(stored, 3, 5, log.build_proof(9, 12))
   expect texts(checked) == ["e3", "?", "e5"] and checked.withheld() == [4]
@@ -458,7 +458,7 @@ test "a stored excerpt is checked however far the auditor has moved on" {
 }
 
 test "a stored excerpt can be against the latest entry" {
-  log = short_log()
+  log = log_of(13)
   auditor = auditor_at(log, 12)
   stored = log.build_excerpt(5, 9, 12)
   expect_same(
@@ -468,7 +468,7 @@ test "a stored excerpt can be against the latest entry" {
 }
 
 test "every stored excerpt gives what it did against its own entry" {
-  log = short_log()
+  log = log_of(13)
   latest = each(0..13)
   auditor = auditor_at(log, latest)
   for later in 0..=latest {
@@ -487,7 +487,7 @@ test "every stored excerpt gives what it did against its own entry" {
 }
 
 test "a stored excerpt is refused if it's altered, or isn't the stretch asked for" {
-  log = short_log()
+  log = log_of(13)
   auditor = auditor_at(log, 12)
   fresh = log.build_proof(9, 12)
   var stored = log.build_excerpt(3, 5, 9, withhold: [4])
@@ -505,8 +505,8 @@ test "a stored excerpt is refused if it's altered, or isn't the stretch asked fo
 }
 
 test "a stored excerpt is refused if it's from another log" {
-  log = short_log()
-  other = short_log(prefix: "x")
+  log = log_of(13)
+  other = log_of(13, prefix: "x")
   auditor = auditor_at(log, 12)
   stored = other.build_excerpt(3, 5, 9)
   expect auditor.verify_stored_excerpt(
@@ -524,7 +524,7 @@ test "a stored excerpt is refused if it's from another log" {
 }
 
 test "an auditor refuses what was built against a newer entry, and stays where it is" {
-  log = short_log()
+  log = log_of(13)
   auditor = auditor_at(log, 6)
   stored = log.build_excerpt(3, 5, 9, withhold: [4])
   fresh = log.build_proof(9, 12)
@@ -537,7 +537,7 @@ test "a stored excerpt's stretch can't show another version of an entry than the
   headers = two_faced_headers(8, 2)
   auditor = Auditor.new(Proof { headers: [headers[8], headers[0]] }, headers[8].hash())
   fresh = Proof { headers: [headers[8], headers[7]] }
-  stored = short_log().build_excerpt(4, 7, 7)
+  stored = log_of(13).build_excerpt(4, 7, 7)
 
   // The excerpt's own chain doesn't give it away. Only the headers that are rebuilt do.
   expect auditor.verify_stored(stored.chain, 7, fresh).has_payload("e7")
@@ -603,7 +603,7 @@ test "a made-up proof or excerpt is refused, whether it's the stored or the fres
   first: Int,
   last: Int,
 ) {
-  log = short_log()
+  log = log_of(13)
   auditor = auditor_at(log, 12)
   fresh = log.build_proof(9, 12)
   expect auditor.verify_stored(chain, first, fresh) fails _
@@ -618,7 +618,7 @@ test "a made-up proof or excerpt is refused, whether it's the stored or the fres
 }
 
 test "an auditor that's saved as text and resumed keeps its protection, and checks what it stored" {
-  log = short_log()
+  log = log_of(13)
   stored = json.encode(log.build_proof(4, 7))
   saved = auditor_at(log, 7)
   (history, hash) = (json.encode(saved.history), "{saved.latest.hash}")
@@ -639,7 +639,7 @@ fn compare(ahead: Auditor, behind: Auditor, fresh: Proof) fails BadStored {
 }
 
 test "auditors of one log agree, wherever they are, and neither changes" {
-  log = short_log()
+  log = log_of(13)
   later = each(0..13)
   ahead = auditor_at(log, later)
   for earlier in 0..=later {
@@ -650,7 +650,7 @@ test "auditors of one log agree, wherever they are, and neither changes" {
 }
 
 test "auditors that compare the wrong way round don't agree" {
-  log = short_log()
+  log = log_of(13)
   at_7 = auditor_at(log, 7)
   expect refusal_of(() => compare(at_7, auditor_at(log, 12), log.build_proof(7, 12)))
     == "the fresh proof is rejected: the proof's first header doesn't have the trusted hash"
@@ -658,8 +658,8 @@ test "auditors that compare the wrong way round don't agree" {
 }
 
 test "auditors of different logs don't agree, by either log's proof" {
-  log = short_log()
-  other = short_log(prefix: "x")
+  log = log_of(13)
+  other = log_of(13, prefix: "x")
   ahead = auditor_at(log, 12)
   position = each(7, 12)
   behind = auditor_at(other, position)
@@ -672,7 +672,7 @@ test "auditors don't agree if a long link jumps to another past, though their ha
   cheating = two_faced_headers(8, 2)
   lead: List<Header> = each([cheating[8]], [cheating[12], cheating[8]])
   ahead = Auditor.new(Proof { headers: lead + [cheating[0]] }, lead[0].hash())
-  behind = auditor_at(short_log(), 7)
+  behind = auditor_at(log_of(13), 7)
   fresh = Proof { headers: lead + [cheating[7]] }
   expect ahead.verify(fresh, 7).earlier() == behind.latest
   expect compare(ahead, behind, fresh) fails :contradiction(:conflicting_links(4))
@@ -698,13 +698,8 @@ fn made_up_growth(history: Proof) -> Proof {
   Proof { headers: chain }
 }
 
-fn refusal_of<E: Shown>(call: fn() fails E) -> Text {
-  call() catch reason { return "{reason}" }
-  "passed"
-}
-
 test "an auditor that trusted a made-up hash says where the real log's proof had to end" {
-  log = short_log(14)
+  log = log_of(14)
   saved = auditor_at(log, 12)
   made_up = made_up_growth(saved.history)
   var auditor = copy saved
@@ -721,7 +716,7 @@ test "an auditor that trusted a made-up hash says where the real log's proof had
 }
 
 test "a proof that ends at the wrong entry is refused by naming both entries" {
-  log = short_log()
+  log = log_of(13)
   var at_6 = auditor_at(log, 6)
   at_12 = auditor_at(log, 12)
   expect refusal_of(() => at_6.advance(log.build_proof(5, 12), hash_at(log, 12)))
@@ -741,7 +736,7 @@ fn expect_names(reason: Str, positions: [Int]) {
 }
 
 test "whichever call refuses a chain for where it ends names that entry, and the right one" {
-  log = short_log()
+  log = log_of(13)
   trusted = hash_at(log, 12)
   at_12 = auditor_at(log, 12)
   end = each(0..12)

@@ -1,13 +1,12 @@
 import ./helpers {
-  chain_of, excerpt_from, expect_same, hash_at, log_of, mixed_log, short_log, texts,
-  two_faced_headers,
+  chain_of, excerpt_from, expect_same, hash_at, log_of, mixed_log, texts, two_faced_headers,
 }
 import ./log { NoProof, SkipLog }
 
 fn after_json(sent: Excerpt) -> Excerpt { json.decode<Excerpt>(json.encode(sent)) }
 
 test "a checked excerpt gives its entries in order, with the log's own hashes" {
-  log = short_log()
+  log = log_of(13)
   checked = after_json(log.build_excerpt(5, 9, 12)).verify(5, 9, hash_at(log, 12))
   expect checked.later == Link { position: 12, hash: hash_at(log, 12) }
   expect texts(checked) == ["e5", "e6", "e7", "e8", "e9"]
@@ -23,7 +22,7 @@ test "a checked excerpt gives its entries in order, with the log's own hashes" {
 }
 
 test "an excerpt can be the whole log, or a single entry" {
-  log = short_log()
+  log = log_of(13)
   expect log.build_excerpt(0, 12, 12).verify(0, 12, hash_at(log, 12)).entries.size == 13
   expect texts(log.build_excerpt(12, 12, 12).verify(12, 12, hash_at(log, 12))) == ["e12"]
   expect texts(log.build_excerpt(0, 0, 0).verify(0, 0, hash_at(log, 0))) == ["e0"]
@@ -35,13 +34,13 @@ test "every stretch passes against every later entry" {
   for last in 0..=later {
     for first in 0..=last {
       checked = log.build_excerpt(first, last, later).verify(first, last, hash_at(log, later))
-      expect texts(checked) == List.filled_by(last - first + 1, at => "entry {first + at}")
+      expect texts(checked) == List.filled_by(last - first + 1, at => "e{first + at}")
     }
   }
 }
 
 test "an excerpt's chain doesn't have to be the shortest" {
-  log = short_log()
+  log = log_of(13)
   trusted = hash_at(log, 12)
   shortest = log.build_excerpt(5, 9, 12)
   longer = Excerpt { ..shortest, chain: chain_of(log, [12, 11, 10, 9]) }
@@ -67,7 +66,7 @@ test "a withheld payload isn't an empty one, and can be tested when it's disclos
 }
 
 test "positions to withhold are the log's, and come in any order" {
-  log = short_log()
+  log = log_of(13)
   trusted = hash_at(log, 12)
   expect log.build_excerpt(5, 7, 12, withhold: [6, 6]).verify(5, 7, trusted).withheld() == [6]
   expect texts(log.build_excerpt(5, 7, 12, withhold: [7, 5]).verify(5, 7, trusted))
@@ -77,7 +76,7 @@ test "positions to withhold are the log's, and come in any order" {
 }
 
 test "whoever relays an excerpt can withhold an entry, but only by its payload's hash" {
-  log = short_log()
+  log = log_of(13)
   trusted = hash_at(log, 12)
   var relayed = log.build_excerpt(5, 7, 12)
   relayed.contents[1] = :withheld(hash_payload("e6"))
@@ -129,7 +128,7 @@ test "any payloads arrive exactly, whatever is withheld" (
 }
 
 test "an entry can't be dropped, repeated, moved or altered" {
-  log = short_log()
+  log = log_of(13)
   trusted = hash_at(log, 12)
   honest = log.build_excerpt(5, 9, 12)
   var dropped = copy honest, repeated = copy honest, moved = copy honest, altered = copy honest
@@ -144,7 +143,7 @@ test "an entry can't be dropped, repeated, moved or altered" {
 }
 
 test "an excerpt passes only as the stretch that it is, against its own hash" {
-  log = short_log()
+  log = log_of(13)
   sent = log.build_excerpt(5, 9, 12)
   expect sent.verify(5, 9, hash_at(log, 11)) fails :bad_chain(:untrusted_start)
 
@@ -161,7 +160,7 @@ test "an excerpt passes only as the stretch that it is, against its own hash" {
 }
 
 test "an excerpt needs a chain, an entry and just the earlier hashes that it links to" {
-  log = short_log()
+  log = log_of(13)
   trusted = hash_at(log, 12)
   sent = log.build_excerpt(5, 9, 12)
   expect Excerpt { ..sent, chain: Proof { headers: [] } }.verify(5, 9, trusted) fails :bad_chain(
@@ -233,7 +232,7 @@ type Damage =
   | drop_header(u8)
 
 test "any change to an excerpt is caught" (damage: Damage) {
-  log = short_log(16)
+  log = log_of(16)
   honest = log.build_excerpt(7, 9, 15, withhold: [8])
   var sent = copy honest
   match damage {
@@ -251,7 +250,7 @@ test "any change to an excerpt is caught" (damage: Damage) {
 }
 
 test "a made-up excerpt is refused" (sent: Excerpt, first: Int, last: Int) {
-  trusted = hash_at(short_log(), 12)
+  trusted = hash_at(log_of(13), 12)
   expect sent.verify(first, last, trusted) fails _
 
   // Asking for just the stretch that it claims to be gets further into the check.

@@ -1,4 +1,4 @@
-fn header_at(position: Position, targets: [Position]) -> Header {
+fn header_linking(position: Position, targets: [Position]) -> Header {
   hash = hash_payload("any")
   Header { position, payload_hash: hash, links: targets.map(to => Link { position: to, hash }) }
 }
@@ -30,11 +30,11 @@ test "text that isn't 64 hex digits isn't a hash" {
 }
 
 test "a header has to list exactly its links, in order" {
-  expect header_at(0, []).is_well_formed()
-  expect header_at(12, [11, 10, 8]).is_well_formed()
-  expect not header_at(0, [0]).is_well_formed()
-  expect not header_at(12, [11, 10]).is_well_formed()
-  expect not header_at(12, [11, 10, 8, 4]).is_well_formed()
-  expect not header_at(12, [11, 10, 9]).is_well_formed()
-  expect not header_at(12, [8, 10, 11]).is_well_formed()
+  expect header_linking(0, []).is_well_formed()
+  expect header_linking(12, [11, 10, 8]).is_well_formed()
+  expect not header_linking(0, [0]).is_well_formed()
+  expect not header_linking(12, [11, 10]).is_well_formed()
+  expect not header_linking(12, [11, 10, 8, 4]).is_well_formed()
+  expect not header_linking(12, [11, 10, 9]).is_well_formed()
+  expect not header_linking(12, [8, 10, 11]).is_well_formed()
 }

@@ -4,20 +4,13 @@ import ./links
 import ./log { SkipLog }
 import ./verifier { Proof }
 
-// Returns a log of "entry 0", "entry 1" and so on, with "forged" in place of one of them if asked.
-pub fn log_of(size: Size, forged_at: Int? = none) -> SkipLog {
+// Returns a log of "e0", "e1" and so on, with "forged" in place of one of them if asked.
+pub fn log_of(size: Size, prefix: Str = "e", forged_at: Int? = none) -> SkipLog {
   var log = SkipLog.new()
   for position in 0..size {
-    _ = log.append(if forged_at == position { "forged" } else { "entry {position}" })
+    _ = log.append(if forged_at == position { "forged" } else { "{prefix}{position}" })
   }
 
-  log
-}
-
-// Returns a log of "e0", "e1" and so on, or the same with another prefix.
-pub fn short_log(size: Size = 13, prefix: Str = "e") -> SkipLog {
-  var log = SkipLog.new()
-  for position in 0..size { _ = log.append("{prefix}{position}") }
   log
 }
 
@@ -54,7 +47,13 @@ pub fn expect_same(a: CheckedExcerpt, b: CheckedExcerpt) {
     == b.entries.map(entry => (entry.position, entry.hash, entry.payload_hash, entry.payload))
 }
 
-// Returns the headers of `short_log`, with one link pointed at a forged entry, and all the later
+// Returns the reason that the call fails with, or "passed".
+pub fn refusal_of<E: Shown>(call: fn() fails E) -> Text {
+  call() catch reason { return "{reason}" }
+  "passed"
+}
+
+// Returns the headers of `log_of`, with one link pointed at a forged entry, and all the later
 // hashes made to fit.
 pub fn two_faced_headers(bad_position: Int, bad_level: Int, size: Size = 13) -> List<Header> {
   var headers = List<Header>()
@@ -75,7 +74,7 @@ pub fn two_faced_headers(bad_position: Int, bad_level: Int, size: Size = 13) -> 
   headers
 }
 
-// Returns the excerpt that an operator would send, given its headers for `short_log`'s payloads.
+// Returns the excerpt that an operator would send, given its headers for `log_of`'s payloads.
 // For an earlier entry, it sends the hash in the stretch's first link to it.
 pub fn excerpt_from(headers: [Header], first: Int, last: Int, later: Int) -> Excerpt {
   var earlier = Map<Int, Hash>(), contents = List<Content>()

@@ -1,4 +1,4 @@
-import ./helpers { hash_at, log_of, mixed_log, short_log }
+import ./helpers { hash_at, log_of, mixed_log, refusal_of }
 
 test "an empty log has no entries" {
   log = SkipLog.new()
@@ -10,7 +10,7 @@ test "an empty log has no entries" {
 
 // The expected hash was worked out with Python's hashlib.
 test "the hash of entry 8 covers its four links" {
-  expect log_of(9).hash(8)
+  expect log_of(9, prefix: "entry ").hash(8)
     == Hash.read("55beb6b7664e9a9f22d753d05a924d51f3dff710f3b581872b689b275669fc66")
 }
 
@@ -40,7 +40,7 @@ test "entries keep their payloads and hashes" (payloads: List<List<u8>>) {
 test "changing one payload changes every hash from there on" {
   changed = each(0..17)
   honest = log_of(17)
-  forged = log_of(17, changed)
+  forged = log_of(17, forged_at: changed)
   for position in 0..17 {
     expect (forged.hash(position) == honest.hash(position)) == (position < changed)
   }
@@ -60,7 +60,7 @@ test "every pair of entries has a short proof that passes the check" {
       expect chain.headers.size <= 2 * log2 + 1
 
       checked = chain.verify(earlier, hash_at(log, later))
-      expect checked.later().position == later and checked.has_payload("entry {earlier}")
+      expect checked.later().position == later and checked.has_payload("e{earlier}")
     }
   }
 }
@@ -87,7 +87,7 @@ expect "{NoProof.no_such_entry(5)}" == "the log has no entry 5"
 expect "{NoProof.out_of_order(3, 2)}" == "entry 3 comes after entry 2"
 
 test "an excerpt has a proof, the earlier hashes that it needs, and its payloads" {
-  log = short_log()
+  log = log_of(13)
   expect log.build_excerpt(7, 8, 12) == Excerpt {
     chain: log.build_proof(8, 12),
     earlier_hashes: [hash_at(log, 6), hash_at(log, 4), hash_at(log, 0)],
@@ -104,7 +104,7 @@ test "repeats withhold nothing more" {
 }
 
 test "no excerpt is built backward, or with an entry that isn't there" {
-  log = short_log()
+  log = log_of(13)
   expect log.build_excerpt(6, 5, 12) fails :out_of_order(6, 5)
   expect log.build_excerpt(5, 9, 8) fails :out_of_order(9, 8)
   expect log.build_excerpt(5, 9, 13) fails :no_such_entry(13)
@@ -114,28 +114,28 @@ test "no excerpt is built backward, or with an entry that isn't there" {
   expect SkipLog.new().build_excerpt(0, 0, 0) fails :no_such_entry(0)
 }
 
-fn outcome(log: SkipLog, first: Int, last: Int, later: Int, withhold: [Int]) -> Text {
-  _ = log.build_excerpt(first, last, later, withhold) catch reason { return "{reason}" }
-  "built"
-}
-
 test "no excerpt is built if a position to withhold is outside the stretch" {
-  log = short_log()
-  expect outcome(log, 5, 7, 7, [1]) == "entry 1 can't be withheld, as it's outside the stretch"
-  expect outcome(log, 5, 7, 12, [6, 8, 4])
+  log = log_of(13)
+  expect refusal_of(() => { _ = log.build_excerpt(5, 7, 7, withhold: [1]) })
+    == "entry 1 can't be withheld, as it's outside the stretch"
+  expect refusal_of(() => { _ = log.build_excerpt(5, 7, 12, withhold: [6, 8, 4]) })
     == "entry 8 can't be withheld, as it's outside the stretch"
-  expect outcome(log, 5, 7, 12, [-1]) == "entry -1 can't be withheld, as it's outside the stretch"
-  expect outcome(log, 5, 7, 12, [40]) == "entry 40 can't be withheld, as it's outside the stretch"
-  expect outcome(mixed_log(), 1, 4, 4, [3, 40, 3, 0])
+  expect refusal_of(() => { _ = log.build_excerpt(5, 7, 12, withhold: [-1]) })
+    == "entry -1 can't be withheld, as it's outside the stretch"
+  expect refusal_of(() => { _ = log.build_excerpt(5, 7, 12, withhold: [40]) })
     == "entry 40 can't be withheld, as it's outside the stretch"
+  expect refusal_of(() => {
+    _ = mixed_log().build_excerpt(1, 4, 4, withhold: [3, 40, 3, 0])
+  }) == "entry 40 can't be withheld, as it's outside the stretch"
 
   stray = each(Int.min_value(), 4, 8, Int.max_value())
   expect log.build_excerpt(5, 7, 12, withhold: [5, 7, stray]) fails NoProof.outside_stretch(stray)
 }
 
 test "the other reasons for building no excerpt come first" {
-  log = short_log()
-  expect outcome(log, 5, 9, 13, [1]) == "the log has no entry 13"
+  log = log_of(13)
+  expect refusal_of(() => { _ = log.build_excerpt(5, 9, 13, withhold: [1]) })
+    == "the log has no entry 13"
   expect log.build_excerpt(-1, 3, 12, withhold: [9]) fails :no_such_entry(-1)
   expect log.build_excerpt(6, 5, 12, withhold: [1]) fails :out_of_order(6, 5)
   expect log.build_excerpt(5, 9, 8, withhold: [1]) fails :out_of_order(9, 8)

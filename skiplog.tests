@@ -1,10 +1,10 @@
 import json
-import ./helpers { hash_at, log_of, mixed_log, short_log }
+import ./helpers { hash_at, log_of, mixed_log }
 
 const hash_0 = "ea298b1af4905050d4ba19cb7efb44db83f56b9a78c20303f08cac4c88792a5a"
 
 test "a proof is sent as JSON, with its hashes in hex" {
-  log = log_of(2)
+  log = log_of(2, prefix: "entry ")
   payload_0 = header.hash_payload("entry 0")
   payload_1 = header.hash_payload("entry 1")
   sent = json.encode(log.build_proof(0, 1))
@@ -26,7 +26,7 @@ test "any proof reads back from its JSON" (chain: Proof) {
 }
 
 test "a negative position or a short hash isn't read" {
-  sent = json.encode(log_of(2).build_proof(0, 1))
+  sent = json.encode(log_of(2, prefix: "entry ").build_proof(0, 1))
   expect json.decode<Proof>(sent.replace(`"position":1`, `"position":-1`)) fails json.Error {
     path: "headers[0].position",
     ..,
@@ -56,12 +56,12 @@ test "any excerpt reads back from its JSON" (sent: Excerpt) {
 }
 
 test "an entry that's both shown and withheld, or neither, isn't read" {
-  sent = json.encode(short_log().build_excerpt(5, 5, 12))
+  sent = json.encode(log_of(13).build_excerpt(5, 5, 12))
   content = each(`{}`, `{"payload":null}`, `{"payload":"ZTU=","withheld":"` + hash_0 + `"}`)
   expect json.decode<Excerpt>(sent.replace(`{"payload":"ZTU="}`, content)) fails json.Error { .. }
 }
 
 test "an excerpt's JSON stays the same as the log grows" {
-  expect json.encode(short_log(13).build_excerpt(5, 9, 12))
-    == json.encode(short_log(113).build_excerpt(5, 9, 12))
+  expect json.encode(log_of(13).build_excerpt(5, 9, 12))
+    == json.encode(log_of(113).build_excerpt(5, 9, 12))
 }

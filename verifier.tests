@@ -5,8 +5,8 @@ test "a checked proof names both ends, and vouches for the earlier payload" {
   checked = chain_of(log, [13, 12, 8, 4, 3]).verify(3, hash_at(log, 13))
   expect checked.earlier() == Link { position: 3, hash: hash_at(log, 3) }
   expect checked.later() == Link { position: 13, hash: hash_at(log, 13) }
-  expect checked.has_payload("entry 3")
-  expect not checked.has_payload("entry 13")
+  expect checked.has_payload("e3")
+  expect not checked.has_payload("e13")
 }
 
 test "a checked entry has its own payload and no other" (payload: List<u8>, other: List<u8>) {
@@ -20,7 +20,7 @@ test "a checked entry has its own payload and no other" (payload: List<u8>, othe
 
 test "a chain doesn't have to be the shortest" {
   log = log_of(9)
-  expect chain_of(log, [8, 7, 6, 5, 4]).verify(4, hash_at(log, 8)).has_payload("entry 4")
+  expect chain_of(log, [8, 7, 6, 5, 4]).verify(4, hash_at(log, 8)).has_payload("e4")
 }
 
 test "a chain has to start and end where the auditor asked" {
