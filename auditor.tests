@@ -2,10 +2,8 @@ import json
 import random
 import ./excerpt { Content }
 import ./header { hash_payload }
-import ./helpers {
-  chain_of, excerpt_from, expect_same, hash_at, header_at, log_of, refusal_of, texts,
-  two_faced_headers,
-}
+import ./forgeries { earlier_hashes_of, excerpt_from, forged_version, two_faced_headers }
+import ./helpers { chain_of, expect_same, hash_at, header_at, log_of, refusal_of, texts }
 import ./links
 import ./log { SkipLog }
 
@@ -89,8 +87,8 @@ test "an auditor can follow either copy of a log that grew apart, but can't cros
 
 test "a new link can't jump over the latest entry to a forged one" {
   honest = log_of(9)
-  var two_faced = header_at(honest, 8), auditor = auditor_at(honest, 7)
-  two_faced.links[2].hash = hash_at(log_of(9, forged_at: 4), 4)
+  two_faced = two_faced_headers(9, from: 8, to: 4)[8]
+  var auditor = auditor_at(honest, 7)
   growth = Proof { headers: [two_faced, header_at(honest, 7)] }
 
   // Nothing in the proof itself gives it away.
@@ -101,9 +99,8 @@ test "a new link can't jump over the latest entry to a forged one" {
 // README.md warns of this. No one proof has both versions of entry 4, so no check can notice.
 test "the hash that a check returns can vouch for another past than the trusted hash does" {
   honest = log_of(9)
-  forged_4 = header_at(log_of(9, forged_at: 4), 4)
-  var two_faced = header_at(honest, 8)
-  two_faced.links[2].hash = forged_4.hash()
+  two_faced = two_faced_headers(9, from: 8, to: 4)[8]
+  forged_4 = forged_version(header_at(honest, 4))
   auditor = Auditor.new(Proof { headers: [two_faced, header_at(honest, 0)] }, two_faced.hash())
   expect auditor.verify(Proof { headers: [two_faced, forged_4] }, 4).has_payload("forged")
 
@@ -118,30 +115,14 @@ test "the hash that a check returns can vouch for another past than the trusted 
   ) fails :conflicting_links(4)
 }
 
-// Returns a log's headers, with one link's hash replaced and all the later hashes made to fit.
-fn headers_with_bad_link(size: Size, bad_position: Int, bad_level: Int) -> List<Header> {
-  var headers = List<Header>()
-  for position in 0..size {
-    var listed = List.filled_by(links.count(position), level => {
-      target = position - (1 << level)
-      Link { position: target, hash: headers[target].hash() }
-    })
-
-    if position == bad_position { listed[bad_level].hash = hash_payload("forged") }
-    headers.push(Header { position, payload_hash: hash_payload("e{position}"), links: listed })
-  }
-
-  headers
-}
-
 test "a tampered link that jumps over the latest entry is always caught" {
   size = 25
   honest = log_of(size)
-  bad_position = each(1..size)
-  for bad_level in 0..links.count(bad_position) {
-    tampered = headers_with_bad_link(size, bad_position, bad_level)
-    for accepted in bad_position - (1 << bad_level) + 1..bad_position {
-      for newest in bad_position..size {
+  from = each(1..size)
+  for link in header_at(honest, from).links {
+    tampered = two_faced_headers(size, from, link.position)
+    for accepted in link.position + 1..from {
+      for newest in from..size {
         route = honest.build_proof(accepted, newest).headers
         growth = Proof { headers: route.map(step => tampered[step.position]) }
         var auditor = auditor_at(honest, accepted)
@@ -281,7 +262,7 @@ test "an auditor doesn't catch up by an excerpt that starts or ends elsewhere" {
 
 test "an auditor doesn't catch up by an excerpt that contradicts its history" {
   honest = log_of(13)
-  headers = two_faced_headers(8, 2)
+  headers = two_faced_headers(13, from: 8, to: 4)
   growth = excerpt_from(headers, 7, 12, 12)
 
   // Nothing in the excerpt itself gives it away.
@@ -313,13 +294,8 @@ fn tangled_excerpt(entries: [List<Header>], chain: Proof, first: Int) -> Excerpt
     stretch.insert(0, before)
   }
 
-  var earlier = Map<Int, Hash>()
-  for link in stretch.flat_map(found => found.links) {
-    if link.position < first { _ = earlier.get_or_insert(link.position, link.hash) }
-  }
-
   contents = stretch.map(found => Content.withheld(found.payload_hash))
-  Excerpt { chain, earlier_hashes: earlier.values(), contents }
+  Excerpt { chain, earlier_hashes: earlier_hashes_of(stretch), contents }
 }
 
 fn expect_one_version(checked: CheckedExcerpt, edit shown: Map<Position, Hash>) {
@@ -430,8 +406,8 @@ test "a stored proof is refused if it's empty, or from another log" {
 }
 
 test "a stored proof can't show another version of an entry than the auditor does" {
-  headers = two_faced_headers(8, 2)
-  forged_4 = Header { ..headers[4], payload_hash: hash_payload("forged") }
+  headers = two_faced_headers(13, from: 8, to: 4)
+  forged_4 = forged_version(headers[4])
   auditor = Auditor.new(Proof { headers: [headers[8], headers[0]] }, headers[8].hash())
   expect auditor.verify(Proof { headers: [headers[8], forged_4] }, 4).has_payload("forged")
 
@@ -534,7 +510,7 @@ test "an auditor refuses what was built against a newer entry, and stays where i
 }
 
 test "a stored excerpt's stretch can't show another version of an entry than the auditor does" {
-  headers = two_faced_headers(8, 2)
+  headers = two_faced_headers(13, from: 8, to: 4)
   auditor = Auditor.new(Proof { headers: [headers[8], headers[0]] }, headers[8].hash())
   fresh = Proof { headers: [headers[8], headers[7]] }
   stored = log_of(13).build_excerpt(4, 7, 7)
@@ -624,7 +600,7 @@ test "an auditor that's saved as text and resumed keeps its protection, and chec
   (history, hash) = (json.encode(saved.history), "{saved.latest.hash}")
 
   var auditor = Auditor.new(json.decode<Proof>(history), Hash.read(hash) else panic("it's a hash"))
-  cheating = two_faced_headers(8, 2)
+  cheating = two_faced_headers(13, from: 8, to: 4)
   growth = Proof { headers: [cheating[8], cheating[7]] }
   expect auditor.advance(growth, cheating[8].hash()) fails :conflicting_links(4)
   auditor.advance(log.build_proof(7, 12), hash_at(log, 12))
@@ -669,7 +645,7 @@ test "auditors of different logs don't agree, by either log's proof" {
 }
 
 test "auditors don't agree if a long link jumps to another past, though their hashes match" {
-  cheating = two_faced_headers(8, 2)
+  cheating = two_faced_headers(13, from: 8, to: 4)
   lead: List<Header> = each([cheating[8]], [cheating[12], cheating[8]])
   ahead = Auditor.new(Proof { headers: lead + [cheating[0]] }, lead[0].hash())
   behind = auditor_at(log_of(13), 7)

@@ -1,6 +1,5 @@
-import ./helpers {
-  chain_of, excerpt_from, expect_same, hash_at, log_of, mixed_log, texts, two_faced_headers,
-}
+import ./forgeries { excerpt_from, forged_version, two_faced_headers }
+import ./helpers { chain_of, expect_same, hash_at, header_at, log_of, mixed_log, texts }
 import ./log { NoProof, SkipLog }
 
 fn after_json(sent: Excerpt) -> Excerpt { json.decode<Excerpt>(json.encode(sent)) }
@@ -174,7 +173,7 @@ test "an excerpt needs a chain, an entry and just the earlier hashes that it lin
 }
 
 test "a forged long link is caught wherever an excerpt has a true link to the same entry" {
-  headers = two_faced_headers(8, 2)
+  headers = two_faced_headers(13, from: 8, to: 4)
   trusted = headers[12].hash()
   expect Proof { headers: [headers[12], headers[8], headers[7]] }.verify(7, trusted)
     .has_payload("e7")
@@ -188,7 +187,7 @@ test "a forged long link is caught wherever an excerpt has a true link to the sa
   expect sent.verify(5, 7, trusted) fails :bad_chain(:conflicting_links(4))
 
   // It doesn't help to send the forged entry's hash instead.
-  sent.earlier_hashes = [headers[8].links[2].hash]
+  sent.earlier_hashes = [forged_version(headers[4]).hash()]
   expect sent.verify(5, 7, trusted) fails :altered
 }
 
@@ -203,9 +202,9 @@ fn has_conflict(headers: [Header], stretch: [Header]) -> Bool {
 
 test "with any one link forged, an excerpt is refused exactly when it contradicts itself" {
   size = 18
-  bad_position = each(1..size)
-  for bad_level in 0..links.count(bad_position) {
-    headers = two_faced_headers(bad_position, bad_level, size)
+  from = each(1..size)
+  for link in header_at(log_of(size), from).links {
+    headers = two_faced_headers(size, from, link.position)
     trusted = headers[size - 1].hash()
     for last in 0..size {
       for first in 0..=last {

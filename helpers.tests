@@ -1,6 +1,7 @@
-import ./excerpt { CheckedExcerpt, Content, Excerpt }
-import ./header { Hash, Header, Link, hash_payload }
-import ./links
+// Helpers for building an honest log, and for reading what a check returned.
+
+import ./excerpt { CheckedExcerpt }
+import ./header { Hash, Header }
 import ./log { SkipLog }
 import ./verifier { Proof }
 
@@ -51,45 +52,4 @@ pub fn expect_same(a: CheckedExcerpt, b: CheckedExcerpt) {
 pub fn refusal_of<E: Shown>(call: fn() fails E) -> Text {
   call() catch reason { return "{reason}" }
   "passed"
-}
-
-// Returns the headers of `log_of`, with one link pointed at a forged entry, and all the later
-// hashes made to fit.
-pub fn two_faced_headers(bad_position: Int, bad_level: Int, size: Size = 13) -> List<Header> {
-  var headers = List<Header>()
-  for position in 0..size {
-    var listed = List.filled_by(links.count(position), level => {
-      target = position - (1 << level)
-      Link { position: target, hash: headers[target].hash() }
-    })
-
-    if position == bad_position {
-      real = headers[listed[bad_level].position]
-      listed[bad_level].hash = Header { ..real, payload_hash: hash_payload("forged") }.hash()
-    }
-
-    headers.push(Header { position, payload_hash: hash_payload("e{position}"), links: listed })
-  }
-
-  headers
-}
-
-// Returns the excerpt that an operator would send, given its headers for `log_of`'s payloads.
-// For an earlier entry, it sends the hash in the stretch's first link to it.
-pub fn excerpt_from(headers: [Header], first: Int, last: Int, later: Int) -> Excerpt {
-  var earlier = Map<Int, Hash>(), contents = List<Content>()
-  for header in headers[first..last + 1] {
-    contents.push(:payload(copy "e{header.position}".bytes))
-    for link in header.links {
-      if link.position < first { _ = earlier.get_or_insert(link.position, link.hash) }
-    }
-  }
-
-  var chain: List<Header> = [headers[later]], position = later
-  while position > last {
-    position = links.target(position, links.longest_toward(position, last))
-    chain.push(headers[position])
-  }
-
-  Excerpt { chain: Proof { headers: chain }, earlier_hashes: earlier.values(), contents }
 }

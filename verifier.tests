@@ -1,3 +1,4 @@
+import ./forgeries { forged_version, two_faced_headers }
 import ./helpers { chain_of, hash_at, header_at, log_of }
 
 test "a checked proof names both ends, and vouches for the earlier payload" {
@@ -59,12 +60,8 @@ test "a link that the spec doesn't allow is refused, even under a trusted hash" 
 
 test "one hash can't vouch for two versions of an entry" {
   honest = log_of(9)
-  forged = log_of(9, forged_at: 4)
-
-  // The operator points entry 8's long link at a forged entry 4, and leaves its short links alone.
-  var two_faced = header_at(honest, 8)
-  two_faced.links[2].hash = hash_at(forged, 4)
-  by_long_link = Proof { headers: [two_faced, header_at(forged, 4)] }
+  two_faced = two_faced_headers(9, from: 8, to: 4)[8]
+  by_long_link = Proof { headers: [two_faced, forged_version(header_at(honest, 4))] }
   by_short_links = Proof { headers: [two_faced, header_at(honest, 6), header_at(honest, 4)] }
 
   expect by_long_link.verify(4, two_faced.hash()).has_payload("forged")
