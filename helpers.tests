@@ -1,5 +1,6 @@
 // Helpers for building an honest log, and for reading what a check returned.
 
+import ./auditor { Auditor }
 import ./excerpt { CheckedExcerpt }
 import ./header { Hash, Header }
 import ./log { SkipLog }
@@ -35,6 +36,10 @@ pub fn hash_at(log: SkipLog, position: Int) -> Hash { header_at(log, position).h
 // Returns the headers at these positions as a proof, whether or not they make a chain.
 pub fn chain_of(log: SkipLog, positions: [Int]) -> Proof {
   Proof { headers: positions.map(position => header_at(log, position)) }
+}
+
+pub fn auditor_at(log: SkipLog, position: Int) -> Auditor {
+  Auditor.new(log.build_proof(0, position), hash_at(log, position))
 }
 
 // Returns the payloads as text, with "?" for each one that's withheld.
