@@ -124,8 +124,7 @@ pub fn Auditor.catch_up(edit self, growth: Excerpt, new_hash: Hash) -> CheckedEx
 
   // The check fails unless this is the header that has the new hash.
   newest = growth.chain.headers.first() else fail :bad_chain(:empty)
-  checked = growth.verify(@latest.position, newest.position, new_hash)
-  whole = growth.to_proof(@latest.position, newest.position, proof_only(new_hash))
+  (checked, whole) = growth.verify_keeping_proof(@latest.position, newest.position, new_hash)
   @advance(whole, new_hash) catch reason { fail :bad_chain(reason) }
   checked.without_first()
 }
@@ -203,8 +202,7 @@ pub fn Auditor.verify_stored_excerpt(
 
   top = stored.chain.headers.first() else fail :bad_stored_excerpt(:bad_chain(:empty))
   hash = @hash_shown_by(fresh, top.position)
-  checked = stored.verify(first, last, hash) catch reason { fail :bad_stored_excerpt(reason) }
-  whole = stored.to_proof(first, last, proof_only(hash)) catch reason {
+  (checked, whole) = stored.verify_keeping_proof(first, last, hash) catch reason {
     fail :bad_stored_excerpt(reason)
   }
 

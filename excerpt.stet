@@ -77,7 +77,8 @@ pub fn CheckedEntry.has_payload(self, payload: [u8]) -> Bool {
   @payload_hash == hash_payload(payload)
 }
 
-// What an excerpt showed. It's sealed, and comes only from `Excerpt.verify`.
+// What an excerpt showed. It's sealed, and `Excerpt.verify_keeping_proof` is the only function that
+// makes one.
 pub type CheckedExcerpt {
   // The entry whose hash was trusted.
   pub readonly later: Link,
@@ -136,6 +137,38 @@ pub fn Excerpt.verify(self, first: Int, last: Int, trusted: Hash) -> CheckedExce
   // This follows from the above, but only a short claim can remove a caller's guard.
   claim if succeeds { result.entries.size > 0 }
 
+  (checked, _) = @verify_keeping_proof(first, last, trusted)
+  checked
+}
+
+// Does the work of `verify`, and also returns the proof that the excerpt stands for, which an
+// Auditor goes on to check against other headers.
+internal fn Excerpt.verify_keeping_proof(
+  self,
+  first: Int,
+  last: Int,
+  trusted: Hash,
+) -> (CheckedExcerpt, Proof) fails BadExcerpt {
+  claim if succeeds {
+    (checked, whole) = result
+    whole.headers == checked.chain
+      and @stands_for(whole.headers, first, last)
+      and is_valid(whole.headers, first, trusted)
+      and checked.later.hash == trusted
+      and @shows(checked, first, skipped: 0)
+  }
+
+  claim every whole: Proof {
+    if @stands_for(whole.headers, first, last) and is_valid(whole.headers, first, trusted) {
+      succeeds
+    }
+  }
+
+  // The sizes are stated separately, since only short clauses remove guards in an importer's build.
+  claim if succeeds { result.0.entries.size > 0 and result.1.headers.size > 0 }
+
+  // The chain that was sent is checked twice: alone, so that junk is refused before it costs any
+  // memory, and again with the rebuilt headers, whose links have to agree with it.
   @check_own_chain(trusted) catch reason { fail :bad_chain(reason) }
   whole = @to_proof(first, last, proof_only(trusted))
   checked = whole.verify(first, trusted) catch reason { fail :bad_chain(reason) }
@@ -154,12 +187,14 @@ pub fn Excerpt.verify(self, first: Int, last: Int, trusted: Hash) -> CheckedExce
     })
   }
 
-  CheckedExcerpt {
+  shown = CheckedExcerpt {
     later: checked.later(),
     entries,
     seal: Sealed(()),
     chain: proof_only(whole.headers),
   }
+
+  (shown, whole)
 }
 
 // Checks just the headers that were sent, wherever they end.
@@ -173,7 +208,7 @@ fn Excerpt.check_own_chain(self, trusted: Hash) fails Rejection {
 }
 
 // Returns the chain, continued through every entry from `last` back to `first`. It isn't checked.
-internal fn Excerpt.to_proof(self, first: Int, last: Int, trusted: ProofOnly<Hash>) -> Proof
+fn Excerpt.to_proof(self, first: Int, last: Int, trusted: ProofOnly<Hash>) -> Proof
     fails BadExcerpt {
   // The headers take several times the excerpt's memory, so they're never built for one whose own
   // chain doesn't pass.
