@@ -167,10 +167,10 @@ internal fn Excerpt.verify_keeping_proof(
   // The sizes are stated separately, since only short clauses remove guards in an importer's build.
   claim if succeeds { result.0.entries.size > 0 and result.1.headers.size > 0 }
 
-  // The chain that was sent is checked twice: alone, so that junk is refused before it costs any
-  // memory, and again with the rebuilt headers, whose links have to agree with it.
+  // The chain that was sent is checked twice: alone, so that junk is refused before anything is
+  // rebuilt, and again with the rebuilt headers, whose links have to agree with it.
   @check_own_chain(trusted) catch reason { fail :bad_chain(reason) }
-  whole = @to_proof(first, last, proof_only(trusted))
+  whole = @rebuild_proof(first, last, proof_only(trusted))
   checked = whole.verify(first, trusted) catch reason { fail :bad_chain(reason) }
 
   var entries = List<CheckedEntry>()
@@ -207,8 +207,10 @@ fn Excerpt.check_own_chain(self, trusted: Hash) fails Rejection {
   _ = @chain.verify(@chain.headers[@chain.headers.size - 1].position, trusted)
 }
 
-// Returns the chain, continued through every entry from `last` back to `first`. It isn't checked.
-fn Excerpt.to_proof(self, first: Int, last: Int, trusted: ProofOnly<Hash>) -> Proof
+// Returns the chain, continued through every entry from `last` back to `first`. It refuses a wrong
+// stretch, and entries that don't lead to the header that the chain ends with. Whether the result
+// passes as a proof is left to the caller.
+fn Excerpt.rebuild_proof(self, first: Int, last: Int, trusted: ProofOnly<Hash>) -> Proof
     fails BadExcerpt {
   // The headers take several times the excerpt's memory, so they're never built for one whose own
   // chain doesn't pass.
@@ -227,7 +229,7 @@ fn Excerpt.to_proof(self, first: Int, last: Int, trusted: ProofOnly<Hash>) -> Pr
     fail :wrong_stretch(@contents.size, end.position, first, last)
   }
 
-  var stretch = @rebuild(first, last)
+  var stretch = @rebuild_stretch(first, last)
   prove every whole: Proof {
     if @stands_for(whole.headers, first, last) { stretch == @stretch_in(whole.headers) }
   } by {
@@ -242,7 +244,7 @@ fn Excerpt.to_proof(self, first: Int, last: Int, trusted: ProofOnly<Hash>) -> Pr
 }
 
 // Works out the stretch's headers, oldest first, as the log did when it appended them.
-fn Excerpt.rebuild(self, first: Position, last: Position) -> List<Header> fails BadExcerpt {
+fn Excerpt.rebuild_stretch(self, first: Position, last: Position) -> List<Header> fails BadExcerpt {
   require first <= last and @contents.size - 1 == last - first
   claim succeeds == (@earlier_hashes.size == links.targets_before(first, last).size)
   claim if succeeds { result.size == @contents.size }
@@ -271,7 +273,9 @@ fn Excerpt.rebuild(self, first: Position, last: Position) -> List<Header> fails 
       hash = if target >= first {
         hashes[target - first]
       } else {
-        // It's proved that `earlier` has every such target.
+        // It's proved that `earlier` has every such target, but `find` still needs an `else`. It
+        // isn't a panic, since `stet add` and `stet review` would report even an unreachable one to
+        // every importer, as a place where the package may panic.
         @earlier_hashes[earlier.find(target) else fail :wrong_hash_count]
       }
 
