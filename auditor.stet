@@ -8,7 +8,7 @@
 import ./excerpt { BadExcerpt, CheckedExcerpt, Excerpt }
 import ./header { Hash, Header, Link }
 import ./links { Position, farthest }
-import ./verifier { Checked, Proof, Rejection, is_chain, is_hop, is_valid }
+import ./verifier { Checked, Proof, Rejection, is_chain, is_hop, is_valid, joined }
 
 pub type Auditor {
   // The newest entry that has been accepted.
@@ -67,19 +67,14 @@ pub fn Auditor.advance(edit self, growth: Proof, new_hash: Hash) fails Rejection
 
   claim if succeeds { @latest.position == growth.headers[0].position }
 
-  // The new chain has to lead to the entry that was accepted, and agree with its history.
-  claim succeeds
-    == (is_valid(growth.headers, before.latest.position, new_hash)
-      and growth.headers[growth.headers.size - 1].has_hash(before.latest.hash)
-      and is_valid(growth.headers + before.history.headers[1..], 0, new_hash))
-
+  claim succeeds == before.accepts(growth.headers, new_hash)
   claim if succeeds {
-    every kept in @history.headers { (growth.headers + before.history.headers[1..]).has(kept) }
+    every kept in @history.headers { joined(growth.headers, before.history.headers).has(kept) }
   }
 
   checked = growth.verify(@latest.position, new_hash)
   if checked.earlier() != @latest { fail :hash_mismatch(@latest.position) }
-  self = Auditor.new(Proof { headers: growth.headers + @history.headers[1..] }, new_hash)
+  self = Auditor.new(growth.followed_by(@history), new_hash)
 }
 
 // Checks that the entry at position `earlier` is, or precedes, `latest`.
@@ -119,7 +114,7 @@ pub fn Auditor.catch_up(edit self, growth: Excerpt, new_hash: Hash) -> CheckedEx
   }
 
   claim if succeeds {
-    every kept in @history.headers { (result.chain + before.history.headers[1..]).has(kept) }
+    every kept in @history.headers { joined(result.chain, before.history.headers).has(kept) }
   }
 
   // The check fails unless this is the header that has the new hash.
@@ -228,8 +223,7 @@ fn Auditor.check_as_one_chain(self, fresh: Proof, stored: Proof, earlier: Int) f
   require fresh.headers.size > 0
   claim succeeds == is_valid(joined(fresh.headers, stored.headers), earlier, @latest.hash)
 
-  whole = Proof { headers: fresh.headers[..fresh.headers.size - 1] + stored.headers }
-  _ = @verify(whole, earlier) catch reason { fail :contradiction(reason) }
+  _ = @verify(fresh.followed_by(stored), earlier) catch reason { fail :contradiction(reason) }
 }
 
 // Keeps the headers that are reached by always taking the longest link. Links never cross, so every
@@ -270,7 +264,7 @@ fn shortened(chain: [Header]) -> List<Header> {
 pub spec fn Auditor.accepts(self, growth: [Header], new_hash: Hash) -> Bool {
   is_valid(growth, @latest.position, new_hash)
     and growth[growth.size - 1].has_hash(@latest.hash)
-    and is_valid(growth + @history.headers[1..], 0, new_hash)
+    and is_valid(joined(growth, @history.headers), 0, new_hash)
 }
 
 // Whether the fresh chain leads from `latest` to an entry with this hash, the stored chain leads on
@@ -286,13 +280,6 @@ pub spec fn Auditor.accepts_stored(
     and is_valid(fresh, stored[0].position, @latest.hash)
     and fresh[fresh.size - 1].has_hash(hash)
     and is_valid(joined(fresh, stored), earlier, @latest.hash)
-}
-
-// The two chains as one, with the header where they meet only once.
-pub spec fn joined(fresh: [Header], stored: [Header]) -> [Header] {
-  require fresh.size > 0
-
-  fresh[..fresh.size - 1] + stored
 }
 
 // Whether each hop uses its header's longest link.

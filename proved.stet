@@ -13,7 +13,7 @@ import ./excerpt { CheckedEntry, CheckedExcerpt, Excerpt }
 import ./header { Hash, Header, Link, hashed_bytes, is_payload_hash }
 import ./links { Position, is_link, links_never_cross }
 import ./log { SkipLog }
-import ./verifier { Checked, Proof, hop_is_a_link, is_chain, is_valid }
+import ./verifier { Checked, Proof, hop_is_a_link, is_chain, is_valid, joined }
 
 // ---- Collisions ----
 
@@ -182,11 +182,7 @@ pub fn honest_growth_is_accepted(log: SkipLog, edit follower: Auditor, newer: Li
   claim succeeds and follower.latest == newer and log.has_all(follower.history.headers)
 
   growth = log.build_proof(follower.latest.position, newer.position)
-  spec history = follower.history.headers
-  spec joined = growth.headers + history[1..]
-  prove growth.headers[growth.headers.size - 1] == history[0]
-  proof own_links_agree(log, joined)
-  prove is_valid(joined, 0, newer.hash)
+  proof own_links_agree(log, joined(growth.headers, follower.history.headers))
   follower.advance(growth, newer.hash)
 }
 
@@ -210,9 +206,7 @@ pub fn honest_catch_up_is_accepted(
   first = follower.latest.position
   growth = log.build_excerpt(first, newer.position, newer.position, withhold)
   whole = own_chain(log, growth, first, newer.position, newer.hash)
-  spec history = follower.history.headers
-  spec joined = whole.headers + history[1..]
-  proof own_links_agree(log, joined)
+  proof own_links_agree(log, joined(whole.headers, follower.history.headers))
   news = follower.catch_up(growth, newer.hash)
   prove news.chain == whole.headers by {
     excerpt.stands_for_one_chain(growth, news.chain, whole.headers, first, newer.position)

@@ -156,6 +156,21 @@ fn check_links_agree(headers: [Header]) fails Rejection {
   }
 }
 
+// Continues this chain with one that starts where it ends. The result has yet to be checked.
+internal fn Proof.followed_by(self, older: Proof) -> Proof {
+  require @headers.size > 0
+  claim result.headers == joined(@headers, older.headers)
+
+  Proof { headers: @headers[..@headers.size - 1] + older.headers[..] }
+}
+
+// The two chains as one. The header where they meet appears once, and is the older chain's.
+pub spec fn joined(newer: [Header], older: [Header]) -> [Header] {
+  require newer.size > 0
+
+  newer[..newer.size - 1] + older
+}
+
 // The proofs that pass the check.
 pub spec fn is_valid(headers: [Header], earlier: Int, trusted: Hash) -> Bool {
   is_chain(headers)

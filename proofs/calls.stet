@@ -159,7 +159,7 @@ fn make_call(edit follower: Auditor, call: Call, position: Int, seen: [Header]) 
       Sighting {
         hash: checked.earlier().hash,
         payload_hash: checked.payload_hash(),
-        chain: proof_only(auditor.joined(fresh.headers, stored.headers)),
+        chain: proof_only(joined(fresh.headers, stored.headers)),
       }
     }
     :verify_stored_excerpt(stored, first, last, fresh) => {
@@ -169,7 +169,7 @@ fn make_call(edit follower: Auditor, call: Call, position: Int, seen: [Header]) 
         hash: entry.hash,
         payload_hash: entry.payload_hash,
         chain: proof_only(
-          chain_through(auditor.joined(fresh.headers, checked.chain), entry, follower.latest.hash),
+          chain_through(joined(fresh.headers, checked.chain), entry, follower.latest.hash),
         ),
       }
     }

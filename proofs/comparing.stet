@@ -53,11 +53,12 @@ proof fn growth_extends(
   require is_valid(chain, position, was.latest.hash), is_among(chain, seen)
 
   claim growth[growth.size - 1] == chain[0]
-  claim is_valid(growth + chain[1..], position, new_hash)
+  claim is_valid(joined(growth, chain), position, new_hash)
 
   hash_fixes_header(chain[0], history[0], was.latest.hash)
   hash_fixes_header(growth[growth.size - 1], history[0], was.latest.hash)
   prove never_collide(history, chain)
+  prove every k, kept in history { joined(growth, history)[growth.size - 1 + k] == kept }
   prove every i in 0..growth.size - 1 {
     every jump in growth[i].links {
       every at in 0..chain.size {
@@ -71,7 +72,7 @@ proof fn growth_extends(
       descends(growth, i, growth.size - 1)
       descends(chain, 0, at)
       listed_is_a_link(growth[i], jump)
-      prove (growth + history[1..])[i] == growth[i]
+      prove joined(growth, history)[i] == growth[i]
       jump_agrees(history, chain, growth[i].position, jump, at, link, 0)
     }
   }
@@ -139,7 +140,7 @@ proof fn agreement_follows(
 
   claim follows(ahead, behind, seen)
 
-  whole = fresh + behind.history.headers[1..]
+  whole = joined(fresh, behind.history.headers)
   hash_fixes_header(fresh[fresh.size - 1], behind.history.headers[0], hash)
 
   // The two chains make one from the later auditor's entry to entry 0, so it has all of its

@@ -24,7 +24,7 @@ spec fn leads_into(chain: [Header], holder: Auditor, seen: [Header]) -> Bool {
 proof fn growth_follows(was: Auditor, growth: [Header], now: Auditor, seen: [Header]) {
   require never_collide(seen, seen), is_among(was.history.headers, seen), is_among(growth, seen)
   require was.accepts(growth, now.latest.hash), now.latest.position >= was.latest.position
-  require is_among(now.history.headers, growth + was.history.headers[1..])
+  require is_among(now.history.headers, joined(growth, was.history.headers))
   claim follows(now, was, seen)
 
   prove every chain: AnyChain {
@@ -48,27 +48,27 @@ proof fn touches_older_history(
   seen: [Header],
 ) {
   spec history = was.history.headers
-  spec joined = growth + history[1..]
 
   require never_collide(seen, seen), is_among(chain, seen), is_among(growth, seen)
   require is_among(history, seen)
   require is_chain(chain), chain[chain.size - 1].position <= was.latest.position
   require growth.size > 0, growth[growth.size - 1].has_hash(was.latest.hash)
-  require is_valid(joined, 0, now.latest.hash), is_among(now.history.headers, joined)
+  require is_valid(joined(growth, history), 0, now.latest.hash)
+  require is_among(now.history.headers, joined(growth, history))
   require touches(chain, now.history.headers)
 
   claim touches(chain, history)
 
-  hash_fixes_header(growth[growth.size - 1], history[0], was.latest.hash)
-  prove is_among(joined, seen)
-  prove never_collide(chain, joined)
-  prove touches(chain, joined)
+  whole = joined(growth, history)
+  prove is_among(whole, seen)
+  prove never_collide(chain, whole)
+  prove touches(chain, whole)
   prove every i in 0..chain.size {
-    every j in 0..joined.size {
-      if chain[i] == joined[j] { touches(chain, history) }
+    every j in 0..whole.size {
+      if chain[i] == whole[j] { touches(chain, history) }
     }
   } by {
-    if chain[i] == joined[j] { touches_tail(chain, joined, i, j, growth.size - 1) }
+    if chain[i] == whole[j] { touches_tail(chain, whole, i, j, growth.size - 1) }
   }
 }
 

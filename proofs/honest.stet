@@ -55,7 +55,7 @@ proof fn own_chains_join(
   // The log has only one header at the position where they meet.
   prove fresh[fresh.size - 1] == stored[0]
 
-  own_links_agree(log, auditor.joined(fresh, stored))
+  own_links_agree(log, joined(fresh, stored))
 }
 
 // Continues an honest excerpt's chain with the log's own headers. That's the proof it stands for.
