@@ -11,6 +11,7 @@ import sha256
 import ./auditor { Auditor }
 import ./excerpt { CheckedEntry, CheckedExcerpt, Excerpt }
 import ./header { Hash, Header, Link, hashed_bytes, is_payload_hash }
+import ./history { takes_longest_links }
 import ./links { Position, is_link, links_never_cross }
 import ./log { SkipLog }
 import ./verifier { Checked, Proof, hop_is_a_link, is_chain, is_valid, joined }

@@ -1,12 +1,8 @@
 // Tests of checking a stored proof or excerpt, after the Auditor has moved on.
 
 import json
-import ./auditor { Auditor, BadStored }
-import ./excerpt { Excerpt }
 import ./forgeries { forged_version, two_faced_headers }
-import ./header { Hash, Link }
 import ./helpers { auditor_at, chain_of, expect_same, hash_at, log_of, texts }
-import ./verifier { Proof, Rejection }
 
 test "a stored proof is checked after the auditor has moved on" {
   log = log_of(13)

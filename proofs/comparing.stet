@@ -89,7 +89,7 @@ proof fn jump_agrees(
   link: Link,
   k: Int,
 ) {
-  require is_chain(history), auditor.takes_longest_links(history)
+  require is_chain(history), takes_longest_links(history)
   require history[history.size - 1].position == 0
   require is_chain(chain), chain[0] == history[0], never_collide(history, chain)
   require is_link(top, jump.position)

@@ -116,7 +116,7 @@ proof fn history_fixes_each_entry(holder: Auditor, a: [Header], b: [Header], see
 
 // The chain that touches the history higher up comes to the header where the other one does.
 proof fn joins_lower(history: [Header], a: [Header], b: [Header], high: Int, low: Int) {
-  require is_chain(history), auditor.takes_longest_links(history), is_chain(a), is_chain(b)
+  require is_chain(history), takes_longest_links(history), is_chain(a), is_chain(b)
   require never_collide(history, a), never_collide(a, b)
   require a[a.size - 1].position == b[b.size - 1].position
   require 0 <= high <= low < history.size, a.has(history[high]), b.has(history[low])
@@ -131,7 +131,7 @@ proof fn joins_lower(history: [Header], a: [Header], b: [Header], high: Int, low
 // No link jumps over a header of a history, so a chain that has joined one visits all of its
 // headers, as far back as that chain goes.
 proof fn visits_history(history: [Header], chain: [Header], i: Int, j: Int, goal: Int) {
-  require is_chain(history), auditor.takes_longest_links(history), is_chain(chain)
+  require is_chain(history), takes_longest_links(history), is_chain(chain)
   require never_collide(history, chain)
   require 0 <= i <= goal < history.size, 0 <= j < chain.size, history[i] == chain[j]
   require chain[chain.size - 1].position <= history[goal].position
