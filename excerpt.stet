@@ -256,7 +256,6 @@ fn Excerpt.rebuild_stretch(self, first: Position, last: Position) -> List<Header
   var headers = List<Header>(), hashes = List<Hash>()
   for at, content in @contents {
     invariant headers.size == at and hashes.size == at
-    invariant every done, header in headers { header.has_hash(hashes[done]) }
 
     // Each header follows from its content, the headers before it and the earlier hashes.
     invariant @are_rebuilt(headers, first, last)

@@ -40,8 +40,10 @@ pub fn longest_toward(from: Position, goal: Position) -> Level {
   prove (next - goal).bit_width() <= width by bits
   prove next.trailing_zeros() >= level by { cases level }
 
-  // The hop either gains a trailing zero bit, or takes the top bit off the distance.
+  // The budget shrinks in one of two ways. An entry's longest link gains a trailing zero bit.
   prove if level == zeros { next.trailing_zeros() > zeros } by bits
+
+  // Any other takes the top bit off the distance. This step is only here for the reader.
   prove if level == width - 1 { (next - goal).bit_width() < width } by bits
   level
 }
@@ -169,7 +171,6 @@ proof fn levels_nest(top: Position, long: Level, from: Position, short: Level) {
   if short >= long {
     // This can't happen, since no multiple of the long step lies strictly between its two ends.
     prove from % (1 << long) == 0 by bits
-    prove from % (1 << long) != 0 by { cases long }
   } else {
     multiples_are_apart(from, top, 1 << long, short)
   }

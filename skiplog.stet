@@ -1,5 +1,7 @@
 // An append-only log whose entries link back 1, 2, 4 and more positions by hash. Anyone who trusts
-// one entry's hash can check a short proof that an older entry precedes it.
+// one entry's hash can check a short proof that an older entry precedes it, or an excerpt, which is
+// a whole stretch of entries with nothing left out. An Auditor follows the log as it grows, and is
+// never shown two versions of an entry, even by an operator who cheats.
 
 pub module
 
