@@ -38,7 +38,7 @@ pub fn longest_toward(from: Position, goal: Position) -> Level {
   level = min(zeros, width - 1)
   spec next = target(from, level)
   prove (next - goal).bit_width() <= width by bits
-  prove next.trailing_zeros() >= level by { cases level }
+  prove next.trailing_zeros() >= level
 
   // The budget shrinks in one of two ways. An entry's longest link gains a trailing zero bit.
   prove if level == zeros { next.trailing_zeros() > zeros } by bits

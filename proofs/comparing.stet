@@ -70,7 +70,6 @@ proof fn growth_extends(
   } by {
     if link.position == jump.position {
       descends(growth, i, growth.size - 1)
-      descends(chain, 0, at)
       listed_is_a_link(growth[i], jump)
       prove joined(growth, history)[i] == growth[i]
       jump_agrees(history, chain, growth[i].position, jump, at, link, 0)
@@ -148,7 +147,6 @@ proof fn agreement_follows(
   hash_fixes_header(fresh[0], history[0], ahead.latest.hash)
   descends(fresh, 0, fresh.size - 1)
   prove is_among(whole, seen)
-  prove never_collide(history, whole)
   prove every k in 0..history.size { whole.has(history[k]) } by {
     visits_history(history, whole, 0, 0, k)
   }
