@@ -174,6 +174,7 @@ internal fn Excerpt.verify_keeping_proof(
   checked = whole.verify(first, trusted) catch reason { fail :bad_chain(reason) }
 
   var entries = List<CheckedEntry>()
+  entries.reserve(@contents.size)
   for at, content in @contents {
     invariant entries.size == at
 
